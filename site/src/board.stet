@@ -1,0 +1,44 @@
+// What the player is given: some pegs, and a string of sausages that's tied to one of them.
+import ./grid { Heading, Spot }
+
+pub table Flavor | words: Str      | letter: Char {
+  pork           | "pork"          | 'p'
+  spicy          | "spicy"         | 's'
+  herb           | "herb"          | 'h'
+  pudding        | "black pudding" | 'b'
+}
+
+pub type Board {
+  pub readonly pegs: List<Spot>,
+  pub readonly hook: Spot,  // This is the peg that the string is tied to.
+  pub readonly links: List<Flavor>,
+}
+  claim @pegs.has(@hook) and @links.size > 0
+  // The string only turns at pegs, so it can't touch the bite line without crossing it.
+  claim every peg in @pegs { peg.row != 0 }
+
+pub fn Board.of(pegs: [Spot], hook: Spot, links: [Flavor]) -> Board? {
+  if links.is_empty() or not pegs.has(hook) { return none }
+  if pegs.any(peg => peg.is_on_bite_line() or not peg.is_hole()) { return none }
+  Board { pegs, hook, links }
+}
+
+// Where the joints of a strand lie if it's pulled straight from a spot to the next peg, including
+// both of its ends. It's none if there's no peg that way.
+pub fn Board.strand(self, from: Spot, heading: Heading) -> List<Spot>? {
+  claim if result is some(joints) {
+    joints.size >= 2
+      and joints[0] == from
+      and @pegs.has(joints[joints.size - 1])
+      and (every i in 1..joints.size { joints[i] == joints[i - 1].step(heading) })
+      and (every i in 1..joints.size - 1 { not @pegs.has(joints[i]) })
+  }
+
+  var joints: List<Spot> = [from]
+  loop {
+    next = joints[joints.size - 1].step(heading)
+    if not next.is_hole() { return none }
+    joints.push(next)
+    if @pegs.has(next) { return joints }
+  }
+}

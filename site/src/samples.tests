@@ -1,0 +1,31 @@
+// Boards that several files' tests share.
+import ./grid { Heading, Spot }
+import ./sketch
+import ./winding { Winding }
+
+pub fn at(column: Int, row: Int) -> Spot { Spot { column, row } }
+
+const crowded_sketch = """
+   o . o . o . .
+  . o . o o . o .
+   o . o . o o .
+  ---------------
+   . o o o . o .
+  @ . o . o . o .
+   o . . o . o .
+  """
+
+// A board with many ways to go, and nothing wound.
+pub fn crowded(letters: Str) -> Winding {
+  sketch.read(crowded_sketch, letters) else panic("the sample isn't a board")
+}
+
+// Follows each heading that the string can take, and skips the others.
+pub fn wander(start: Winding, headings: [Heading]) -> Winding {
+  var wound = start
+  for heading in headings {
+    wound = wound.wound_to(wound.peg_toward(heading) else continue) else continue
+  }
+
+  wound
+}

@@ -1,0 +1,89 @@
+// A string of sausages, as far as it has been wound round a board's pegs.
+import ./board { Board }
+import ./grid { Heading, Spot, are_one_sausage_apart, is_midway }
+
+// Why the string can't be pulled to a peg.
+pub type Snag = already_wound | not_in_line | peg_in_the_way | too_short(needed: Int)
+
+// Sausage i lies between joints i and i + 1. Those that have no joints yet hang in a coil on the
+// last peg, which is called the tip.
+pub type Winding { pub readonly board: Board, pub readonly joints: List<Spot> }
+  // The string runs from the hook to a peg, and uses no more sausages than there are.
+  claim 1 <= @joints.size <= @board.links.size + 1
+  claim @joints[0] == @board.hook and @board.pegs.has(@joints[@joints.size - 1])
+  // No sausage is stretched or squashed.
+  claim every i in 1..@joints.size { are_one_sausage_apart(@joints[i - 1], @joints[i]) }
+  // The string bends only at pegs.
+  claim every i in 1..@joints.size - 1 {
+    @board.pegs.has(@joints[i]) or is_midway(@joints[i - 1], @joints[i], @joints[i + 1])
+  }
+  // No peg is used twice.
+  claim every later in 0..@joints.size {
+    every earlier in 0..later {
+      @joints[earlier] != @joints[later] or not @board.pegs.has(@joints[later])
+    }
+  }
+  // No sausage lies along the bite line.
+  claim every i in 1..@joints.size { @joints[i - 1].row != 0 or @joints[i].row != 0 }
+
+pub fn Winding.new(take board: Board) -> Winding { Winding { joints: [board.hook], board } }
+
+pub fn Winding.tip(self) -> Spot { @joints[@joints.size - 1] }
+pub fn Winding.laid_count(self) -> Int { @joints.size - 1 }
+pub fn Winding.coiled_count(self) -> Int { @board.links.size - @laid_count() }
+
+// The pegs that the string goes round, from the hook to the tip.
+pub fn Winding.wound_pegs(self) -> List<Spot> { @joints.filter(joint => @board.pegs.has(joint)) }
+
+// Pulls the string straight from the tip to a peg.
+pub fn Winding.wind_to(edit self, peg: Spot) {
+  claim identical(@board, old @board)
+  claim if fails { identical(self, old self) }
+  claim if succeeds { @tip() == peg and @joints.size > old @joints.size }
+  claim @joints[..old @joints.size] == old @joints
+
+  if @joints.has(peg) { fail Snag.already_wound }
+  heading = @tip().heading_to(peg) else fail Snag.not_in_line
+  strand = @board.strand(@tip(), heading) else fail Snag.not_in_line
+  needed = strand.size - 1
+  if strand[needed] != peg { fail Snag.peg_in_the_way }
+  if needed > @coiled_count() { fail Snag.too_short(needed) }
+  @joints.extend(strand[1..])
+}
+
+// The winding that pulling the string to a peg would give, if it can go there.
+pub fn Winding.wound_to(self, peg: Spot) -> Winding? {
+  var longer = copy self
+  longer.wind_to(peg) catch _ { return none }
+  longer
+}
+
+// The next peg from the tip along a heading, whether or not the string can go there.
+pub fn Winding.peg_toward(self, heading: Heading) -> Spot? {
+  (try @board.strand(@tip(), heading)).last()
+}
+
+// Every winding that goes one peg further.
+pub fn Winding.extensions(self) -> List<Winding> {
+  Heading.all.filter_map(heading => @wound_to(try @peg_toward(heading)))
+}
+
+// Takes the string back to a peg that it goes round. Any other spot changes nothing.
+pub fn Winding.unwind_to(edit self, peg: Spot) {
+  claim identical(@board, old @board)
+  claim @joints.size <= old @joints.size and @joints == (old @joints)[..@joints.size]
+  claim if @board.pegs.has(peg) and (old @joints).has(peg) {
+    @tip() == peg
+  } else {
+    identical(self, old self)
+  }
+
+  if not @board.pegs.has(peg) { return }
+  position = @joints.find(peg) else return
+  @joints.truncate(position + 1)
+}
+
+// The peg before the tip, which is none while the whole string is on the hook.
+pub fn Winding.previous_peg(self) -> Spot? {
+  @joints[..@joints.size - 1].last_where(joint => @board.pegs.has(joint))
+}
