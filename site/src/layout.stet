@@ -1,0 +1,72 @@
+// Where things are drawn on the stage, in the units of its viewBox.
+import math { pi }
+import ./grid { Spot }
+import ./winding { Winding }
+
+pub const width = 940.0
+pub const height = 600.0
+pub const link_length = 88.0
+pub const bite_line = height / 2.0
+
+const left_margin = 70.0
+const row_height = link_length * (3.0).sqrt() / 2.0
+const coil_scale = 0.34
+
+pub data Point { x: F64, y: F64 }
+
+// A sausage is drawn level and full size at the origin, and its pose puts it in its place.
+pub data Pose { at: Point, degrees: F64 = 0.0, scale: F64 = 1.0 }
+
+pub fn point_of(spot: Spot) -> Point {
+  Point {
+    x: left_margin + F64(spot.column) * link_length / 2.0,
+    y: bite_line + F64(spot.row) * row_height,
+  }
+}
+
+// The peg that a point is close to. This reaches less than halfway to the next row, so a drag along
+// a strand doesn't catch the pegs beside it.
+pub fn peg_near(pegs: [Spot], point: Point) -> Spot? {
+  pegs.first_where(peg => {
+    center = point_of(peg)
+    (center.x - point.x).hypot(center.y - point.y) < row_height * 0.49
+  })
+}
+
+// A pose for every sausage of the string, in order.
+pub fn wound_poses(wound: Winding) -> List<Pose> {
+  laid = List.filled_by(wound.laid_count(), i => pose_between(wound.joints[i], wound.joints[i + 1]))
+  laid + coil_poses(point_of(wound.tip()), wound.coiled_count())
+}
+
+pub fn pose_between(from: Spot, to: Spot) -> Pose {
+  (a, b) = (point_of(from), point_of(to))
+  Pose {
+    at: Point { x: (a.x + b.x) / 2.0, y: (a.y + b.y) / 2.0 },
+    degrees: upright((b.y - a.y).atan2(b.x - a.x)),
+  }
+}
+
+// Small sausages spiral outward from the peg, end to end.
+fn coil_poses(center: Point, count: Int) -> List<Pose> {
+  var poses = List<Pose>(), angle = -pi / 2.0
+  for _ in 0..count {
+    radius = 29.0 + 1.5 * angle
+    poses.push(Pose {
+      at: Point { x: center.x + radius * angle.cos(), y: center.y + radius * angle.sin() },
+      degrees: upright(angle + pi / 2.0),
+      scale: coil_scale,
+    })
+
+    angle += link_length * coil_scale / radius
+  }
+
+  poses
+}
+
+// A sausage is the same at both ends, so it never has to be turned more than a quarter of the way
+// round. That keeps its shine on top, and stops it spinning as it moves.
+fn upright(radians: F64) -> F64 {
+  half_turns = radians / pi
+  (half_turns - half_turns.round()) * 180.0
+}

@@ -1,0 +1,23 @@
+import ./grid { Heading }
+import ./samples { at, crowded, wander }
+
+fn distance(a: Point, b: Point) -> F64 { (a.x - b.x).hypot(a.y - b.y) }
+
+test "neighboring holes are drawn one sausage apart" (heading: Heading) {
+  apart = distance(point_of(at(6, 2)), point_of(at(6, 2).step(heading)))
+  expect (apart - 88.0).abs() < 0.001
+}
+
+test "every sausage is drawn, and the coil stays clear of the bite line" (headings: List<Heading>) {
+  wound = wander(crowded("p".repeat(30)), headings)
+  poses = wound_poses(wound)
+  expect poses.size == 30
+  expect poses[wound.laid_count()..].all(pose => (pose.at.y - bite_line).abs() > 15.0)
+}
+
+test "a point between pegs is near neither" {
+  pegs = [at(0, 2), at(2, 2)]
+  expect peg_near(pegs, Point { x: 100.0, y: 452.0 }) == at(0, 2)
+  expect peg_near(pegs, Point { x: 114.0, y: 452.0 }) is none
+  expect peg_near(pegs, Point { x: 130.0, y: 452.0 }) == at(2, 2)
+}

@@ -1,0 +1,21 @@
+.peg { outline: none; }
+.reachable, .wound { cursor: pointer; }
+
+.target { fill: transparent; }
+.peg:focus-visible .target { stroke: var(--ink); stroke-width: 3; stroke-dasharray: 7 5; }
+.shadow { fill: rgb(70 35 0 / 0.3); }
+.knob { fill: #b27a3d; stroke: #6b4119; stroke-width: 2.5; transition: fill 0.2s; }
+.grain { fill: #d7a565; }
+.ring { fill: none; stroke: var(--blue); stroke-width: 3.5; opacity: 0; transition: opacity 0.2s; }
+
+.reachable .ring { opacity: 1; animation: beckon 1.8s ease-in-out infinite; }
+.reachable .knob { fill: var(--blue); stroke: #0d3f63; }
+.wound .knob { fill: #7a4a1f; stroke: #a85a4b; stroke-width: 4; }
+.hook .knob { fill: var(--gold); }
+.hook .grain { fill: #8a5d0c; }
+
+text { fill: #fff; font: 700 20px var(--font-sans); text-anchor: middle; }
+
+@keyframes beckon {
+  50% { transform: scale(0.88); }
+}

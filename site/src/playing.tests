@@ -1,0 +1,22 @@
+// Steps and questions that the page tests share.
+import test_tabs { BrowserTab, css }
+import ./grid { Spot }
+import ./layout
+
+pub fn point_at(tab: BrowserTab, peg: Spot) {
+  center = layout.point_of(peg)
+  tab.point_at(css("#stage"), center.x, center.y)
+}
+
+pub fn click_pegs(tab: BrowserTab, pegs: [Spot]) {
+  for peg in pegs {
+    point_at(tab, peg)
+    tab.pointer_down()
+    tab.pointer_up()
+  }
+}
+
+pub fn remark(tab: BrowserTab) -> Text { tab.texts(css(".remark")).join("") }
+
+// How many pegs the string goes round, not counting the hook.
+pub fn wound_count(tab: BrowserTab) -> Int { tab.count(css(".peg.wound")) - 1 }

@@ -1,0 +1,29 @@
+// One go at a level.
+import ./grid { Spot }
+import ./level { Level }
+import ./winding { Snag, Winding }
+
+// What the butcher has to say about the player's last move.
+pub type Remark = patter | snagged(Snag)
+
+pub type Round {
+  pub readonly level: Level,
+  pub readonly wound: Winding,
+  pub readonly remark: Remark = :patter,
+}
+  claim @wound.board == @level.known_winding.board
+
+pub fn Round.new(take level: Level) -> Round { Round { wound: level.start(), level } }
+
+// Pulls the string to a free peg, or takes it back to one that it's already round.
+pub fn Round.choose(edit self, peg: Spot) {
+  @remark = :patter
+  if @wound.joints.has(peg) { return @wound.unwind_to(peg) }
+  @wound.wind_to(peg) catch snag { @remark = :snagged(snag) }
+}
+
+pub fn Round.can_unwind(self) -> Bool { @wound.laid_count() > 0 }
+
+pub fn Round.step_back(edit self) { @choose(@wound.previous_peg() else return) }
+
+pub fn Round.start_over(edit self) { @choose(copy @wound.board.hook) }

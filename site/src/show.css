@@ -1,0 +1,64 @@
+/* The booth is as large as it can be while all of it stays in the window. */
+.show {
+  display: grid;
+  grid-template:
+    "booth heading" auto
+    "booth orders" auto
+    "booth corner" 1fr
+    / minmax(0, max(36rem, (100dvh - 15.5rem) * 940 / 600)) 20rem;
+  justify-content: center;
+  gap: 0.75rem 1.75rem;
+  padding: 0 1.5rem 1rem;
+}
+
+hgroup { grid-area: heading; }
+hgroup h2 { margin: 0; color: var(--cream); font: 700 1.6rem/1.15 var(--font-heading); }
+
+.booth {
+  grid-area: booth;
+  align-self: start;
+  padding: 0 14px 14px;
+  border-radius: 14px;
+  background: repeating-linear-gradient(90deg, var(--red) 0 5%, var(--cream) 0 10%);
+  box-shadow: 0 14px 40px rgb(0 0 0 / 0.45);
+}
+
+/* A scallop hangs from the end of each stripe. */
+.awning {
+  position: relative;
+  height: 46px;
+  margin: 0 -14px -14px;
+  border-radius: 14px 14px 0 0;
+  background:
+    linear-gradient(rgb(0 0 0 / 0.18), transparent) 0 0 / 100% 30px no-repeat,
+    repeating-linear-gradient(90deg, var(--red) 0 5%, var(--cream) 0 10%) 0 0 / 100% 30px no-repeat,
+    radial-gradient(25% 100% at 25% 0, var(--red) 97%, transparent) 0 30px / 10% 16px repeat-x,
+    radial-gradient(25% 100% at 75% 0, var(--cream) 97%, transparent) 0 30px / 10% 16px repeat-x;
+  filter: drop-shadow(0 3px 2px rgb(0 0 0 / 0.4));
+  pointer-events: none;
+}
+
+.prompt-corner { grid-area: corner; display: grid; align-content: start; gap: 0.6rem; }
+
+.remark {
+  min-height: 3lh;
+  margin: 0;
+  color: var(--cream);
+  font: italic 1.05rem/1.3 var(--font-heading);
+}
+
+.tools { display: flex; gap: 0.5rem; }
+.tools button { flex: 1 1 auto; padding-inline: 0.5rem; }
+
+@media (max-width: 860px) {
+  .show {
+    grid-template: "heading" "orders" "booth" "corner" / minmax(0, 44rem);
+    gap: 0.6rem;
+    padding: 0 0.5rem 1rem;
+  }
+
+  hgroup h2 { font-size: 1.25rem; }
+  .booth { padding: 0 4px 6px; }
+  .awning { margin: 0 -4px -12px; }
+  .remark { min-height: 2lh; font-size: 1rem; }
+}

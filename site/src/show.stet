@@ -1,0 +1,31 @@
+// One level being played.
+import icons { Icon }
+import ./level { Level }
+import ./round { Round }
+import ./stage { Stage }
+import ./words
+
+pub view Show(level: Level) {
+  var round = Round(level)
+
+  <main class="show">
+    <hgroup>
+      <h2>{level.title}</h2>
+    </hgroup>
+    <div class="booth">
+      <div class="awning"></div>
+      <Stage round={@round} on.choose={@round.choose(value)}/>
+    </div>
+    <div class="prompt-corner">
+      <p class="remark" role="status">{words.remark(@round)}</p>
+      <div class="tools">
+        <button disabled={not @round.can_unwind()} on.click={@round.step_back()}>
+          <Icon name={icons.undo_2}/>"Unwind"
+        </button>
+        <button disabled={not @round.can_unwind()} on.click={@round.start_over()}>
+          <Icon name={icons.rotate_ccw}/>"Start over"
+        </button>
+      </div>
+    </div>
+  </main>
+}

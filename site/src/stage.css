@@ -1,0 +1,15 @@
+svg {
+  display: block;
+  width: 100%;
+  background: radial-gradient(circle at 88% 45%, #2f6f86, #173a52 38%, #10283c);
+  touch-action: none;
+  user-select: none;
+  -webkit-tap-highlight-color: transparent;
+}
+
+.board { fill: #f8ebcd; stroke: #c08a4a; stroke-width: 6; }
+.guides { stroke: #c7a978; stroke-width: 1.5; opacity: 0.35; }
+.hole { fill: #c7a978; }
+.danger-zone { fill: var(--red); opacity: 0.11; }
+.bite-line { stroke: var(--red); stroke-width: 3; stroke-dasharray: 13 9; }
+.string { filter: drop-shadow(0 3px 1.5px rgb(70 35 0 / 0.28)); }
