@@ -33,3 +33,9 @@ test "a peg can be chosen from the keyboard" {
   tab.press_in("Peg 2 below the line, hole 7", "space")
   expect wound_count(tab) == 2
 }
+
+test "each order has a ticket" {
+  tab = open_tab("/")
+  expect tab.texts(css(".customer")) == ["Mr Punch", "Judy", "Toby the Dog"]
+  expect tab.texts(css(".wish")) == ["2 of any kind", "4 of any kind", "2 of any kind"]
+}

@@ -1,11 +1,11 @@
 // What the player is given: some pegs, and a string of sausages that's tied to one of them.
 import ./grid { Heading, Spot }
 
-pub table Flavor | words: Str      | letter: Char {
-  pork           | "pork"          | 'p'
-  spicy          | "spicy"         | 's'
-  herb           | "herb"          | 'h'
-  pudding        | "black pudding" | 'b'
+pub table Flavor | words: Str | letter: Char {
+  pork           | "pork"     | 'p'
+  spicy          | "spicy"    | 's'
+  herb           | "herb"     | 'h'
+  pudding        | "pudding"  | 'b'
 }
 
 pub type Board {

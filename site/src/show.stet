@@ -3,6 +3,7 @@ import icons { Icon }
 import ./level { Level }
 import ./round { Round }
 import ./stage { Stage }
+import ./tickets { Tickets }
 import ./words
 
 pub view Show(level: Level) {
@@ -12,6 +13,7 @@ pub view Show(level: Level) {
     <hgroup>
       <h2>{level.title}</h2>
     </hgroup>
+    <Tickets orders={level.orders}/>
     <div class="booth">
       <div class="awning"></div>
       <Stage round={@round} on.choose={@round.choose(value)}/>

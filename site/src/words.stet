@@ -1,5 +1,6 @@
 // The sentences that depend on the state of the game.
 import ./grid { Spot }
+import ./orders { Wish }
 import ./round { Round }
 import ./winding { Snag }
 
@@ -7,6 +8,16 @@ import ./winding { Snag }
 pub fn peg_name(peg: Spot) -> Text {
   side = if peg.row < 0 { "above" } else { "below" }
   "Peg {peg.row.abs()} {side} the line, hole {peg.column / 2 + 1}"
+}
+
+// This follows an order's length, as in "4 with no spicy".
+pub fn wish(wanted: Wish) -> Text {
+  match wanted {
+    :anything => "of any kind"
+    :only(flavor) => "with only {flavor.words}"
+    :without(flavor) => "with no {flavor.words}"
+    :exactly(count, flavor) => "with exactly {count} {flavor.words}"
+  }
 }
 
 pub fn remark(round: Round) -> Text {
