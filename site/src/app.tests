@@ -1,5 +1,5 @@
-import test_tabs { css, open_tab }
-import ./playing { click_pegs, remark, wound_count }
+import test_tabs { css, open_tab, wait }
+import ./playing { bite_and_wait, click_pegs, remark, wound_count }
 import ./samples { at }
 
 with test_tabs
@@ -38,4 +38,24 @@ test "each order has a ticket" {
   tab = open_tab("/")
   expect tab.texts(css(".customer")) == ["Mr Punch", "Judy", "Toby the Dog"]
   expect tab.texts(css(".wish")) == ["2 of any kind", "4 of any kind", "2 of any kind"]
+}
+
+test "the crocodile snaps once, and the string can't be moved meanwhile" {
+  tab = open_tab("/")
+  click_pegs(tab, [at(8, -2)])
+  tab.click("Bite!")
+  expect tab.is_disabled("Bite!") and tab.is_disabled("Unwind") and not tab.is_visible("SNAP!")
+  click_pegs(tab, [at(12, 2)])
+  wait(1s)
+  expect tab.is_visible("SNAP!") and wound_count(tab) == 1
+  wait(10s)
+  expect not tab.is_visible("SNAP!") and not tab.is_visible("Bite!")
+}
+
+test "after a miss, the string is hung as it was" {
+  tab = open_tab("/")
+  click_pegs(tab, [at(8, -2)])
+  bite_and_wait(tab)
+  tab.click("Tie them up and try again")
+  expect wound_count(tab) == 1 and tab.is_enabled("Bite!")
 }

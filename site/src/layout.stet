@@ -10,6 +10,7 @@ pub const bite_line = height / 2.0
 
 const left_margin = 70.0
 const row_height = link_length * (3.0).sqrt() / 2.0
+const recoil = 22.0
 const coil_scale = 0.34
 
 pub data Point { x: F64, y: F64 }
@@ -37,6 +38,12 @@ pub fn peg_near(pegs: [Spot], point: Point) -> Spot? {
 pub fn wound_poses(wound: Winding) -> List<Pose> {
   laid = List.filled_by(wound.laid_count(), i => pose_between(wound.joints[i], wound.joints[i + 1]))
   laid + coil_poses(point_of(wound.tip()), wound.coiled_count())
+}
+
+// Once the string is severed, the pieces spring back from the line.
+pub fn recoiled(pose: Pose) -> Pose {
+  away = if pose.at.y < bite_line { -recoil } else { recoil }
+  Pose { ..pose, at: Point { x: pose.at.x, y: pose.at.y + away } }
 }
 
 pub fn pose_between(from: Spot, to: Spot) -> Pose {

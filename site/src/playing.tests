@@ -1,5 +1,5 @@
 // Steps and questions that the page tests share.
-import test_tabs { BrowserTab, css }
+import test_tabs { BrowserTab, css, wait }
 import ./grid { Spot }
 import ./layout
 
@@ -20,3 +20,8 @@ pub fn remark(tab: BrowserTab) -> Text { tab.texts(css(".remark")).join("") }
 
 // How many pegs the string goes round, not counting the hook.
 pub fn wound_count(tab: BrowserTab) -> Int { tab.count(css(".peg.wound")) - 1 }
+
+pub fn bite_and_wait(tab: BrowserTab) {
+  tab.click("Bite!")
+  wait(2s)
+}

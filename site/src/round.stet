@@ -3,27 +3,49 @@ import ./grid { Spot }
 import ./level { Level }
 import ./winding { Snag, Winding }
 
+// A bite goes through these in order.
+pub type Phase = winding | lunging | snapped | counted
+
 // What the butcher has to say about the player's last move.
 pub type Remark = patter | snagged(Snag)
 
 pub type Round {
   pub readonly level: Level,
   pub readonly wound: Winding,
+  pub readonly phase: Phase = :winding,
   pub readonly remark: Remark = :patter,
 }
   claim @wound.board == @level.known_winding.board
 
 pub fn Round.new(take level: Level) -> Round { Round { wound: level.start(), level } }
 
-// Pulls the string to a free peg, or takes it back to one that it's already round.
+// Pulls the string to a free peg, or takes it back to one that it's already round. Every move comes
+// through here.
 pub fn Round.choose(edit self, peg: Spot) {
+  // Once the crocodile has started, the string stays as it is.
+  claim if old @phase != :winding { identical(self, old self) }
+
+  if @phase != :winding { return }
   @remark = :patter
   if @wound.joints.has(peg) { return @wound.unwind_to(peg) }
   @wound.wind_to(peg) catch snag { @remark = :snagged(snag) }
 }
 
-pub fn Round.can_unwind(self) -> Bool { @wound.laid_count() > 0 }
+pub fn Round.can_unwind(self) -> Bool { @phase == :winding and @wound.laid_count() > 0 }
 
 pub fn Round.step_back(edit self) { @choose(@wound.previous_peg() else return) }
 
 pub fn Round.start_over(edit self) { @choose(copy @wound.board.hook) }
+
+// After the count, this ties the pieces together again, and hangs them as they were.
+pub fn Round.next_phase(edit self) {
+  claim identical(@wound, old @wound)
+
+  @remark = :patter
+  @phase = match @phase {
+    :winding => :lunging
+    :lunging => :snapped
+    :snapped => :counted
+    :counted => :winding
+  }
+}

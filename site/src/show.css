@@ -47,6 +47,18 @@ hgroup h2 { margin: 0; color: var(--cream); font: 700 1.6rem/1.15 var(--font-hea
   font: italic 1.05rem/1.3 var(--font-heading);
 }
 
+.big {
+  min-height: 3.1rem;
+  border: 0;
+  background: var(--gold);
+  color: var(--ink);
+  font: 700 1.15rem var(--font-heading);
+  box-shadow: inset 0 -4px 0 rgb(0 0 0 / 0.22);
+}
+
+.big:hover:enabled { filter: brightness(1.08); }
+.bite { background: var(--red); color: #fff; font-size: 1.6rem; }
+
 .tools { display: flex; gap: 0.5rem; }
 .tools button { flex: 1 1 auto; padding-inline: 0.5rem; }
 

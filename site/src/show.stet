@@ -9,6 +9,21 @@ import ./words
 pub view Show(level: Level) {
   var round = Round(level)
 
+  action take_bite() {
+    skip if running
+
+    if @round.phase != :winding { return }
+    @round.next_phase()
+    await sleep(650ms)
+    @round.next_phase()
+    await sleep(750ms)
+    @round.next_phase()
+  }
+
+  fn tie_up() {
+    if @round.phase == :counted { @round.next_phase() }
+  }
+
   <main class="show">
     <hgroup>
       <h2>{level.title}</h2>
@@ -20,6 +35,13 @@ pub view Show(level: Level) {
     </div>
     <div class="prompt-corner">
       <p class="remark" role="status">{words.remark(@round)}</p>
+      if @round.phase == :counted {
+        <button class="big" autofocus on.click={tie_up()}>"Tie them up and try again"</button>
+      } else {
+        <button class="big bite" disabled={@round.phase != :winding} on.click={take_bite()}>
+          "Bite!"
+        </button>
+      }
       <div class="tools">
         <button disabled={not @round.can_unwind()} on.click={@round.step_back()}>
           <Icon name={icons.undo_2}/>"Unwind"

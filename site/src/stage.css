@@ -13,3 +13,27 @@ svg {
 .danger-zone { fill: var(--red); opacity: 0.11; }
 .bite-line { stroke: var(--red); stroke-width: 3; stroke-dasharray: 13 9; }
 .string { filter: drop-shadow(0 3px 1.5px rgb(70 35 0 / 0.28)); }
+
+.snapped .string { animation: shudder 0.3s 0.08s; }
+
+.snap {
+  fill: var(--gold);
+  stroke: #7d140b;
+  stroke-width: 14;
+  stroke-linejoin: round;
+  paint-order: stroke;
+  font: 700 120px var(--font-heading);
+  text-anchor: middle;
+  transform-origin: 378px 170px;
+  rotate: -6deg;
+  animation: burst 0.25s cubic-bezier(0.2, 1.6, 0.5, 1);
+}
+
+@keyframes shudder {
+  20%, 60% { translate: -5px 0; }
+  40%, 80% { translate: 5px 0; }
+}
+
+@keyframes burst {
+  from { scale: 0.2; }
+}

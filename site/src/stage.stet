@@ -1,6 +1,7 @@
 // The picture in the booth, where the string is wound.
+import ./crocodile { Crocodile }
 import ./grid { Heading, Spot }
-import ./layout { Point }
+import ./layout { Point, Pose }
 import ./pegs { Pegs }
 import ./round { Round }
 import ./sausage { Posed }
@@ -13,6 +14,7 @@ pub view Stage(round: Round, on.choose: Spot) {
 
   <svg
     id="stage"
+    class={round.phase.name}
     viewBox="0 0 {layout.width} {layout.height}"
     role="group"
     aria-label="The pegboard"
@@ -20,12 +22,22 @@ pub view Stage(round: Round, on.choose: Spot) {
   >
     <Pegboard/>
     <g class="string">
-      for i, pose in layout.wound_poses(round.wound) key i {
+      for i, pose in poses(round) key i {
         <Posed flavor={round.wound.board.links[i]} pose={pose}/>
       }
     </g>
     <Pegs wound={round.wound} on.choose={on.choose(value)}/>
+    <Crocodile phase={round.phase}/>
+    if round.phase == :snapped { <text class="snap" x="378" y="210">"SNAP!"</text> }
   </svg>
+}
+
+fn poses(round: Round) -> List<Pose> {
+  hanging = layout.wound_poses(round.wound)
+  match round.phase {
+    :winding | :lunging => hanging
+    :snapped | :counted => hanging.map(layout.recoiled)
+  }
 }
 
 const guide_lines = lines_between_holes()
