@@ -6,6 +6,6 @@ view Page() {
     <header class="marquee">
       <h1>"One Bite " <small>"of the"</small> " Sausages"</h1>
     </header>
-    <Show level={programme.levels[0]}/>
+    <Show level={programme.scripts[0].level()}/>
   </div>
 }

@@ -1,5 +1,5 @@
-import test_tabs { css, open_tab, wait }
-import ./playing { bite_and_wait, click_pegs, remark, wound_count }
+import test_tabs { css, open_tab, role, wait }
+import ./playing { bite_and_wait, click_pegs, labels, remark, wound_count }
 import ./samples { at }
 
 with test_tabs
@@ -58,4 +58,32 @@ test "after a miss, the string is hung as it was" {
   bite_and_wait(tab)
   tab.click("Tie them up and try again")
   expect wound_count(tab) == 1 and tab.is_enabled("Bite!")
+}
+
+test "the right winding fills every order" {
+  tab = open_tab("/")
+  click_pegs(tab, [at(8, -2), at(12, 2)])
+  expect tab.count(css(".stamp")) == 0
+  bite_and_wait(tab)
+  expect remark(tab) == "That's the way to do it! Every order is filled."
+  expect tab.texts(css(".lot")) == ["2", "4", "2"]
+  expect labels(tab, ".lot")
+    == ["A piece of 2 for Mr Punch", "A piece of 4 for Judy", "A piece of 2 for Toby the Dog"]
+  expect tab.count(role(:img, "Served")) == 3
+}
+
+test "a miss shows who went without, and which piece nobody wanted" {
+  tab = open_tab("/")
+  click_pegs(tab, [at(8, -2)])
+  bite_and_wait(tab)
+  expect remark(tab) == "Oh dear! 2 pieces, and 1 of 3 orders filled."
+  expect labels(tab, ".lot") == ["A piece of 2 for Mr Punch", "A piece of 6 for nobody"]
+  expect tab.texts(css(".let_down .customer")) == ["Judy", "Toby the Dog"]
+}
+
+test "a bite with nothing across the line leaves the string whole" {
+  tab = open_tab("/")
+  bite_and_wait(tab)
+  expect remark(tab) == "He bit thin air! The string has to cross the red line."
+  expect labels(tab, ".lot") == ["A piece of 8 for nobody"]
 }

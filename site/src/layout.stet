@@ -1,5 +1,6 @@
 // Where things are drawn on the stage, in the units of its viewBox.
 import math { pi }
+import ./bite { Piece }
 import ./grid { Spot }
 import ./winding { Winding }
 
@@ -76,4 +77,44 @@ fn coil_poses(center: Point, count: Int) -> List<Pose> {
 fn upright(radians: F64) -> F64 {
   half_turns = radians / pi
   (half_turns - half_turns.round()) * 180.0
+}
+
+// The strip of the counter that one straightened piece lies in. `scale` is its sausages'.
+pub data CounterRow { left: F64, y: F64, width: F64, scale: F64 }
+
+const counter_left = 30.0
+const counter_width = 676.0
+const counter_gap = 10.0
+const counter_row_height = 78.0
+const most_rows = 7
+const room_for_length = 66.0
+const room_for_buyer = 84.0
+
+// The pieces go down the counter in the string's order. All are drawn at one scale, so that their
+// lengths can be compared.
+pub fn counter_rows(pieces: [Piece]) -> List<CounterRow> {
+  longest = pieces.map(piece => piece.links.size).max() else return []
+  columns = pieces.size.ceil_div(most_rows)
+  rows = pieces.size.ceil_div(columns)
+  row_width = (counter_width + counter_gap) / F64(columns) - counter_gap
+  scale = min(1.0, (row_width - room_for_length - room_for_buyer) / (F64(longest) * link_length))
+  List.filled_by(pieces.size, i => CounterRow {
+    left: counter_left + F64(i / rows) * (row_width + counter_gap),
+    y: bite_line + (F64(i % rows) - F64(rows - 1) / 2.0) * counter_row_height,
+    width: row_width,
+    scale,
+  })
+}
+
+// A pose for every sausage, once the pieces have been laid on the counter.
+pub fn straightened_poses(pieces: [Piece]) -> List<Pose> {
+  var poses = List<Pose>()
+  for i, row in counter_rows(pieces) {
+    for link in 0..pieces[i].links.size {
+      x = row.left + room_for_length + (F64(link) + 0.5) * link_length * row.scale
+      poses.push(Pose { at: Point { x, y: row.y }, scale: row.scale })
+    }
+  }
+
+  poses
 }

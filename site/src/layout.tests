@@ -21,3 +21,20 @@ test "a point between pegs is near neither" {
   expect peg_near(pegs, Point { x: 114.0, y: 452.0 }) is none
   expect peg_near(pegs, Point { x: 130.0, y: 452.0 }) == at(2, 2)
 }
+
+test "straightened pieces fit on the counter, and don't overlap" {
+  count = each(1..=14)
+  pieces = List.filled_by(count, i => Piece {
+    start: 0,
+    links: List.filled(if i == 0 { 31 - count * 2 } else { 2 }, :pork),
+  })
+
+  poses = straightened_poses(pieces)
+  expect poses.size == 29
+  for i, pose in poses {
+    expect pose.scale > 0.1 and 60.0 < pose.at.x < 680.0 and 40.0 < pose.at.y < 560.0
+    expect poses[..i].all(
+      other => distance(other.at, pose.at) > 87.9 * pose.scale or other.at.y != pose.at.y
+    )
+  }
+}

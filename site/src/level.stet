@@ -28,8 +28,10 @@ pub fn Level.start(self) -> Winding {
 
 pub fn Level.is_solved_by(self, wound: Winding) -> Bool { is_exact(@orders, bite(wound)) }
 
-// The programme's levels are constants, so one that's wrong stops the build.
-pub fn sketched(title: Str, patter: Str, orders: [Order], letters: Str, drawing: Str) -> Level {
-  wound = sketch.read(drawing, letters) else panic("a level's sketch breaks the rules")
-  Level.of(title, patter, orders, wound) else panic("a level's winding doesn't fill its orders")
+// A level as it's written down. sketch.stet reads its links and its board.
+pub data Script { title: Text, patter: Text, orders: List<Order>, links: Text, board: Text }
+
+pub fn Script.level(self) -> Level {
+  wound = sketch.read(@board, @links) else panic("a level's sketch breaks the rules")
+  Level.of(@title, @patter, @orders, wound) else panic("a level's winding doesn't fill its orders")
 }

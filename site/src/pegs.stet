@@ -5,13 +5,13 @@ import ./winding { Winding }
 import ./words
 
 // The stage handles the pointer. on.choose is for the keyboard and for screen readers.
-pub view Pegs(wound: Winding, on.choose: Spot) {
+pub view Pegs(wound: Winding, can_wind: Bool, on.choose: Spot) {
   <g class="pegs">
     for i, peg in wound.board.pegs key i {
       cost = wound.wound_to(peg).map(longer => longer.laid_count() - wound.laid_count())
       <Peg
         peg={peg}
-        cost={cost}
+        cost={if can_wind { cost } else { none }}
         is_wound={wound.joints.has(peg)}
         is_hook={peg == wound.board.hook}
         on.choose={on.choose(peg)}

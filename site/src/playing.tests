@@ -25,3 +25,11 @@ pub fn bite_and_wait(tab: BrowserTab) {
   tab.click("Bite!")
   wait(2s)
 }
+
+// What a screen reader calls each match.
+pub fn labels(tab: BrowserTab, selector: Str) -> List<Text> {
+  List.filled_by(
+    tab.count(css(selector)),
+    i => tab.name_of(css(":nth-child({i + 1} of {selector})")),
+  )
+}

@@ -2,6 +2,6 @@
 import ./acts/one
 import ./acts/three
 import ./acts/two
-import ./level { Level }
+import ./level { Script }
 
-pub const levels: List<Level> = one.levels + two.levels + three.levels
+pub const scripts: List<Script> = one.scripts + two.scripts + three.scripts

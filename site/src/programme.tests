@@ -1,19 +1,23 @@
 import ./bite { bite }
+import ./level { Level }
 import ./orders { Order }
 import ./samples { crowded }
 
 test "the first level's known winding leaves a two, a four and a two" {
-  expect bite(levels[0].known_winding).map(piece => Int(piece.links.size)) == [2, 4, 2]
+  expect bite(scripts[0].level().known_winding).map(piece => Int(piece.links.size)) == [2, 4, 2]
 }
 
-test "every level has some winding to do" {
-  expect levels.size == 18
-  for level in levels { expect not level.is_solved_by(level.start()) }
+test "every level is solved by its known winding, and not by doing nothing" {
+  expect scripts.size == 18
+  for script in scripts {
+    level = script.level()
+    expect level.is_solved_by(level.known_winding) and not level.is_solved_by(level.start())
+  }
 }
 
 test "nobody has two orders in one level" {
-  for level in levels {
-    expect Set.of(level.orders.map(order => order.customer)).size == level.orders.size
+  for script in scripts {
+    expect Set.of(script.orders.map(order => order.customer)).size == script.orders.size
   }
 }
 

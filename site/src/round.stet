@@ -1,6 +1,7 @@
 // One go at a level.
 import ./grid { Spot }
 import ./level { Level }
+import ./tally { Tally }
 import ./winding { Snag, Winding }
 
 // A bite goes through these in order.
@@ -48,4 +49,9 @@ pub fn Round.next_phase(edit self) {
     :snapped => :counted
     :counted => :winding
   }
+}
+
+// The result is kept from the audience until the pieces are counted.
+pub fn Round.tally(self) -> Tally? {
+  if @phase == :counted { Tally(@level, @wound) } else { none }
 }

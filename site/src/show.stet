@@ -8,6 +8,7 @@ import ./words
 
 pub view Show(level: Level) {
   var round = Round(level)
+  live tally = @round.tally()
 
   action take_bite() {
     skip if running
@@ -28,15 +29,17 @@ pub view Show(level: Level) {
     <hgroup>
       <h2>{level.title}</h2>
     </hgroup>
-    <Tickets orders={level.orders}/>
+    <Tickets orders={level.orders} tally={@tally}/>
     <div class="booth">
       <div class="awning"></div>
       <Stage round={@round} on.choose={@round.choose(value)}/>
     </div>
     <div class="prompt-corner">
       <p class="remark" role="status">{words.remark(@round)}</p>
-      if @round.phase == :counted {
-        <button class="big" autofocus on.click={tie_up()}>"Tie them up and try again"</button>
+      if @tally is some(tally) {
+        <button class="big" autofocus on.click={tie_up()}>
+          if tally.is_sold_out() { "Play it again" } else { "Tie them up and try again" }
+        </button>
       } else {
         <button class="big bite" disabled={@round.phase != :winding} on.click={take_bite()}>
           "Bite!"

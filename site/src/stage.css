@@ -14,6 +14,9 @@ svg {
 .bite-line { stroke: var(--red); stroke-width: 3; stroke-dasharray: 13 9; }
 .string { filter: drop-shadow(0 3px 1.5px rgb(70 35 0 / 0.28)); }
 
+.markings { transition: opacity 0.4s; }
+.counted { --glide: 0.7s; }
+.counted .markings { opacity: 0; }
 .snapped .string { animation: shudder 0.3s 0.08s; }
 
 .snap {

@@ -1,4 +1,6 @@
 // The picture in the booth, where the string is wound.
+import ./bite { bite }
+import ./counter { Counter }
 import ./crocodile { Crocodile }
 import ./grid { Heading, Spot }
 import ./layout { Point, Pose }
@@ -21,12 +23,15 @@ pub view Stage(round: Round, on.choose: Spot) {
     on.pointerdown={if event.button == 0 { on.choose(peg_under(event) else return) }}
   >
     <Pegboard/>
+    if round.tally() is some(tally) { <Counter tally={tally}/> }
     <g class="string">
       for i, pose in poses(round) key i {
         <Posed flavor={round.wound.board.links[i]} pose={pose}/>
       }
     </g>
-    <Pegs wound={round.wound} on.choose={on.choose(value)}/>
+    if round.phase != :counted {
+      <Pegs wound={round.wound} can_wind={round.phase == :winding} on.choose={on.choose(value)}/>
+    }
     <Crocodile phase={round.phase}/>
     if round.phase == :snapped { <text class="snap" x="378" y="210">"SNAP!"</text> }
   </svg>
@@ -36,7 +41,8 @@ fn poses(round: Round) -> List<Pose> {
   hanging = layout.wound_poses(round.wound)
   match round.phase {
     :winding | :lunging => hanging
-    :snapped | :counted => hanging.map(layout.recoiled)
+    :snapped => hanging.map(layout.recoiled)
+    :counted => layout.straightened_poses(bite(round.wound))
   }
 }
 

@@ -1,20 +1,27 @@
 // The orders, with a ticket for each.
+import icons { Icon }
 import ./board { Flavor }
 import ./orders { Order }
-import ./puppets { Puppet }
+import ./puppets { Mood, Puppet }
 import ./sausage { Sausage }
+import ./tally { Tally }
 import ./words
 
-pub view Tickets(orders: [Order]) {
+pub view Tickets(orders: [Order], tally: Tally?) {
   <ul class="tickets" aria-label="Orders">
-    for i, order in orders key i { <Ticket order={order}/> }
+    for i, order in orders key i { <Ticket order={order} mood={mood_of(i, tally)}/> }
   </ul>
 }
 
-view Ticket(order: Order) {
-  <li class="ticket">
+fn mood_of(order: Int, tally: Tally?) -> Mood {
+  counted = tally else return :waiting
+  if counted.is_served(order) { :pleased } else { :let_down }
+}
+
+view Ticket(order: Order, mood: Mood) {
+  <li class="ticket {mood.name}">
     <svg class="portrait" viewBox="-50 -50 100 100" aria-hidden="true">
-      <Puppet customer={order.customer} mood={:waiting}/>
+      <Puppet customer={order.customer} mood={mood}/>
     </svg>
     <p>
       <span class="customer">{order.customer.title}</span>
@@ -24,6 +31,15 @@ view Ticket(order: Order) {
       :anything => {}
       :only(flavor) | :exactly(_, flavor) => <Sample flavor={flavor} is_refused={false}/>
       :without(flavor) => <Sample flavor={flavor} is_refused={true}/>
+    }
+    match mood {
+      :waiting => {}
+      :pleased => <span class="stamp" role="img" aria-label="Served">
+        <Icon name={icons.check}/>
+      </span>
+      :let_down => <span class="stamp" role="img" aria-label="Not served">
+        <Icon name={icons.x}/>
+      </span>
     }
   </li>
 }

@@ -2,6 +2,7 @@
 import ./grid { Spot }
 import ./orders { Wish }
 import ./round { Round }
+import ./tally { Tally }
 import ./winding { Snag }
 
 // Rows are counted outward from the bite line, and holes from the left.
@@ -21,10 +22,21 @@ pub fn wish(wanted: Wish) -> Text {
 }
 
 pub fn remark(round: Round) -> Text {
+  if round.tally() is some(tally) { return verdict(tally) }
+  if round.phase != :winding { return "Look out! He's behind you!" }
   match round.remark {
     :patter => round.level.patter
     :snagged(snag) => excuse(snag, round.wound.coiled_count())
   }
+}
+
+fn verdict(tally: Tally) -> Text {
+  if tally.is_sold_out() { return "That's the way to do it! Every order is filled." }
+  if tally.pieces.size == 1 {
+    return "He bit thin air! The string has to cross the red line."
+  }
+
+  "Oh dear! {tally.pieces.size} pieces, and {tally.served_count()} of {tally.orders.size} orders filled."
 }
 
 fn excuse(snag: Snag, coiled_count: Int) -> Text {

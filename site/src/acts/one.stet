@@ -1,18 +1,18 @@
 // The first act is all pork, so only the lengths matter. sketch.stet says how to read the boards.
-import ../level { Level, sketched }
+import ../level { Script }
 import ../orders { Order }
 
-pub const levels: List<Level> = [
-  sketched(
-    "First Bite",
-    "Click a ringed peg, or drag the string to it. Then let him bite!",
-    [
+pub const scripts: List<Script> = [
+  Script {
+    title: "First Bite",
+    patter: "Click a ringed peg, or drag the string to it. Then let him bite!",
+    orders: [
       Order { customer: :punch, length: 2 },
       Order { customer: :judy, length: 4 },
       Order { customer: :dog, length: 2 },
     ],
-    "pppppppp",
-    """
+    links: "pppppppp",
+    board: """
        . . . . . . .
       . . . . 1 . . .
        . . . . . . .
@@ -21,17 +21,17 @@ pub const levels: List<Level> = [
       . . @ . . . 2 .
        . . . . . . .
       """,
-  ),
-  sketched(
-    "The Sidestep",
-    "Straight up and down makes even pieces. For an odd one, go along a row.",
-    [
+  },
+  Script {
+    title: "The Sidestep",
+    patter: "Straight up and down makes even pieces. For an odd one, go along a row.",
+    orders: [
       Order { customer: :judy, length: 2 },
       Order { customer: :constable, length: 3 },
       Order { customer: :clown, length: 2 },
     ],
-    "ppppppp",
-    """
+    links: "ppppppp",
+    board: """
        . . . . . . .
       . . . . . . . .
        . . 1 2 . o .
@@ -40,17 +40,17 @@ pub const levels: List<Level> = [
       . @ . o . 3 . .
        . . . . . . .
       """,
-  ),
-  sketched(
-    "The Long Way Round",
-    "It doesn't matter which piece comes first, so long as everyone gets theirs.",
-    [
+  },
+  Script {
+    title: "The Long Way Round",
+    patter: "It doesn't matter which piece comes first, so long as everyone gets theirs.",
+    orders: [
       Order { customer: :dog, length: 2 },
       Order { customer: :punch, length: 5 },
       Order { customer: :ghost, length: 3 },
     ],
-    "pppppppppp",
-    """
+    links: "pppppppppp",
+    board: """
        o . . . . . 3
       . . . @ . . . .
        . . . . . . .
@@ -59,18 +59,18 @@ pub const levels: List<Level> = [
       . . . . . . . .
        . . . o . o .
       """,
-  ),
-  sketched(
-    "One of Each",
-    "One, two, three, four. A short piece needs a peg close to the line.",
-    [
+  },
+  Script {
+    title: "One of Each",
+    patter: "One, two, three, four. A short piece needs a peg close to the line.",
+    orders: [
       Order { customer: :dog, length: 1 },
       Order { customer: :judy, length: 2 },
       Order { customer: :clown, length: 3 },
       Order { customer: :constable, length: 4 },
     ],
-    "pppppppppp",
-    """
+    links: "pppppppppp",
+    board: """
        . . . . . . .
       . . o 1 . . . 4
        . o . . . . .
@@ -79,18 +79,18 @@ pub const levels: List<Level> = [
       . . . . . . . .
        . . . o . . .
       """,
-  ),
-  sketched(
-    "Fair Shares",
-    "Threes all round. Whatever you leave in the coil stays on the last piece.",
-    [
+  },
+  Script {
+    title: "Fair Shares",
+    patter: "Threes all round. Whatever you leave in the coil stays on the last piece.",
+    orders: [
       Order { customer: :punch, length: 3 },
       Order { customer: :judy, length: 3 },
       Order { customer: :clown, length: 3 },
       Order { customer: :ghost, length: 3 },
     ],
-    "pppppppppppp",
-    """
+    links: "pppppppppppp",
+    board: """
        . . . . . . .
       . . o . . . . 6
        . o . 3 2 . .
@@ -99,18 +99,18 @@ pub const levels: List<Level> = [
       . . o o . . . .
        . . . . . . .
       """,
-  ),
-  sketched(
-    "Mr Punch's Supper",
-    "Seven for Mr Punch. The string may cross itself, if that helps.",
-    [
+  },
+  Script {
+    title: "Mr Punch's Supper",
+    patter: "Seven for Mr Punch. The string may cross itself, if that helps.",
+    orders: [
       Order { customer: :punch, length: 7 },
       Order { customer: :dog, length: 2 },
       Order { customer: :judy, length: 2 },
       Order { customer: :constable, length: 4 },
     ],
-    "ppppppppppppppp",
-    """
+    links: "ppppppppppppppp",
+    board: """
        o . . 3 2 . .
       . . . o . . . .
        . o . . . . 5
@@ -119,5 +119,5 @@ pub const levels: List<Level> = [
       . @ . o . . o .
        . 1 . . . o .
       """,
-  ),
+  },
 ]
