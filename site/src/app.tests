@@ -87,3 +87,13 @@ test "a bite with nothing across the line leaves the string whole" {
   expect remark(tab) == "He bit thin air! The string has to cross the red line."
   expect labels(tab, ".lot") == ["A piece of 8 for nobody"]
 }
+
+test "the ledge measures the pieces that a bite would leave" {
+  tab = open_tab("/")
+  expect tab.texts(css(".measures span")) == ["8 in the coil"]
+  click_pegs(tab, [at(8, -2)])
+  expect tab.texts(css(".measures span")) == ["2", "2", "+4 in the coil"]
+  expect tab.count(css(".portion")) == 2
+  click_pegs(tab, [at(12, 2)])
+  expect tab.texts(css(".measures span")) == ["2", "4", "2"]
+}

@@ -17,7 +17,7 @@ hgroup h2 { margin: 0; color: var(--cream); font: 700 1.6rem/1.15 var(--font-hea
 .booth {
   grid-area: booth;
   align-self: start;
-  padding: 0 14px 14px;
+  padding: 0 14px 22px;
   border-radius: 14px;
   background: repeating-linear-gradient(90deg, var(--red) 0 5%, var(--cream) 0 10%);
   box-shadow: 0 14px 40px rgb(0 0 0 / 0.45);

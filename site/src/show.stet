@@ -1,5 +1,6 @@
 // One level being played.
 import icons { Icon }
+import ./ledge { Ledge }
 import ./level { Level }
 import ./round { Round }
 import ./stage { Stage }
@@ -33,6 +34,7 @@ pub view Show(level: Level) {
     <div class="booth">
       <div class="awning"></div>
       <Stage round={@round} on.choose={@round.choose(value)}/>
+      <Ledge wound={@round.wound}/>
     </div>
     <div class="prompt-corner">
       <p class="remark" role="status">{words.remark(@round)}</p>

@@ -1,0 +1,40 @@
+.ledge {
+  position: relative;
+  display: flex;
+  justify-content: center;
+  gap: clamp(7px, 1.4vw, 18px);
+  margin: 0 -22px;
+  padding: 0.8rem 1.25rem 0.35rem;
+  border: solid #c08a4a;
+  border-width: 5px 0;
+  border-radius: 8px;
+  background: #f8ebcd;
+  box-shadow: 0 5px 8px rgb(0 0 0 / 0.35);
+  list-style: none;
+}
+
+.portion { flex-basis: 0; min-width: 0; margin: 0; }
+.links, .measures { display: flex; }
+.links svg { flex: 1 1 0; min-width: 0; height: 22px; overflow: visible; }
+
+.measures span {
+  flex-basis: 0;
+  min-width: 0;
+  margin-top: 6px;
+  text-align: center;
+  white-space: nowrap;
+}
+
+.laid { border-top: 3px solid var(--blue); color: var(--blue); font: 700 1.1rem/1.5rem var(--font-sans); }
+.coiled { border-top: 3px dotted #a8875a; color: #725543; font: 0.9rem/1.5rem var(--font-sans); }
+
+@media (max-width: 860px) {
+  .ledge { margin: 0 -6px; padding: 0.6rem 0.5rem 0.1rem; border-width: 3px 0; }
+  .links svg { height: 16px; }
+  .coiled { font-size: 0.75rem; }
+}
+
+@media (max-width: 560px) {
+  .long .links svg { rotate: -52deg; scale: 1.6 0.7; }
+  .long .links svg:nth-child(even) { rotate: 52deg; }
+}
