@@ -1,5 +1,5 @@
 // One go at a level.
-import ./grid { Spot }
+import ./grid { Heading, Spot }
 import ./level { Level }
 import ./tally { Tally }
 import ./winding { Snag, Winding }
@@ -8,7 +8,7 @@ import ./winding { Snag, Winding }
 pub type Phase = winding | lunging | snapped | counted
 
 // What the butcher has to say about the player's last move.
-pub type Remark = patter | snagged(Snag)
+pub type Remark = patter | snagged(Snag) | no_peg_that_way
 
 pub type Round {
   pub readonly level: Level,
@@ -30,6 +30,23 @@ pub fn Round.choose(edit self, peg: Spot) {
   @remark = :patter
   if @wound.joints.has(peg) { return @wound.unwind_to(peg) }
   @wound.wind_to(peg) catch snag { @remark = :snagged(snag) }
+}
+
+// A drag passes over pegs that the player doesn't mean, so it only goes one peg forward or one peg
+// back, and never complains.
+pub fn Round.drag_over(edit self, peg: Spot) {
+  if @wound.previous_peg() == peg or @wound.wound_to(peg) is not none { @choose(peg) }
+}
+
+// Pulling back the way that the string came unwinds it.
+pub fn Round.pull(edit self, heading: Heading) {
+  if @phase != :winding { return }
+  match @wound.peg_toward(heading) {
+    none => @remark = :no_peg_that_way
+    some(peg) if @wound.joints.has(peg) and @wound.previous_peg() != peg =>
+      @remark = :snagged(:already_wound)
+    some(peg) => @choose(peg)
+  }
 }
 
 pub fn Round.can_unwind(self) -> Bool { @phase == :winding and @wound.laid_count() > 0 }

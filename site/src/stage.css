@@ -7,16 +7,11 @@ svg {
   -webkit-tap-highlight-color: transparent;
 }
 
-.board { fill: #f8ebcd; stroke: #c08a4a; stroke-width: 6; }
-.guides { stroke: #c7a978; stroke-width: 1.5; opacity: 0.35; }
-.hole { fill: #c7a978; }
-.danger-zone { fill: var(--red); opacity: 0.11; }
-.bite-line { stroke: var(--red); stroke-width: 3; stroke-dasharray: 13 9; }
+.preview { opacity: 0.45; }
+.tug { stroke: #a85a4b; stroke-width: 5; stroke-linecap: round; stroke-dasharray: 1 11; }
 .string { filter: drop-shadow(0 3px 1.5px rgb(70 35 0 / 0.28)); }
 
-.markings { transition: opacity 0.4s; }
 .counted { --glide: 0.7s; }
-.counted .markings { opacity: 0; }
 .snapped .string { animation: shudder 0.3s 0.08s; }
 
 .snap {

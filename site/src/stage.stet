@@ -2,16 +2,51 @@
 import ./bite { bite }
 import ./counter { Counter }
 import ./crocodile { Crocodile }
-import ./grid { Heading, Spot }
+import ./grid { Spot }
 import ./layout { Point, Pose }
+import ./pegboard { Pegboard }
 import ./pegs { Pegs }
 import ./round { Round }
 import ./sausage { Posed }
+import ./winding { Winding }
 
-pub view Stage(round: Round, on.choose: Spot) {
+// A finger or a button that's held down on the stage.
+data Hand { pointer: Int, at: Point }
+
+fn point_under(event: PointerEvent) -> Point {
+  scale = layout.width / event.width
+  Point { x: event.x * scale, y: event.y * scale }
+}
+
+pub view Stage(round: Round, on.choose: Spot, on.drag_over: Spot) {
+  var hand: Hand? = none
+  var pointed_peg: Spot? = none
+
   fn peg_under(event: PointerEvent) -> Spot? {
-    scale = layout.width / event.width
-    layout.peg_near(round.wound.board.pegs, Point { x: event.x * scale, y: event.y * scale })
+    layout.peg_near(round.wound.board.pegs, point_under(event))
+  }
+
+  fn press(event: PointerEvent) {
+    if event.button != 0 or (@hand is some(hand) and hand.pointer != event.id) { return }
+    @hand = Hand { pointer: event.id, at: point_under(event) }
+    @pointed_peg = peg_under(event)
+    on.choose(@pointed_peg else return)
+  }
+
+  fn move(event: PointerEvent) {
+    if @hand is some(hand) and hand.pointer != event.id { return }
+    peg = peg_under(event)
+    is_new_peg = peg != @pointed_peg
+    @pointed_peg = peg
+    if @hand is none { return }
+    @hand = Hand { pointer: event.id, at: point_under(event) }
+    if is_new_peg { on.drag_over(peg else return) }
+  }
+
+  fn let_go(event: PointerEvent) {
+    if @hand?.pointer != event.id { return }
+    @hand = none
+    @pointed_peg = none
   }
 
   <svg
@@ -20,10 +55,22 @@ pub view Stage(round: Round, on.choose: Spot) {
     viewBox="0 0 {layout.width} {layout.height}"
     role="group"
     aria-label="The pegboard"
-    on.pointerdown={if event.button == 0 { on.choose(peg_under(event) else return) }}
+    on.pointerdown={press(event)}
+    on.pointermove={move(event)}
+    on.pointerup={let_go(event)}
+    on.pointercancel={let_go(event)}
+    on.pointerleave={@pointed_peg = none}
   >
-    <Pegboard/>
+    <Pegboard is_marked={round.phase != :counted}/>
     if round.tally() is some(tally) { <Counter tally={tally}/> }
+    if round.phase == :winding {
+      if @hand is some(hand) {
+        tip = layout.point_of(round.wound.tip())
+        <line class="tug" x1={tip.x} y1={tip.y} x2={hand.at.x} y2={hand.at.y}/>
+      } else if @pointed_peg is some(peg) {
+        <Preview wound={round.wound} peg={peg}/>
+      }
+    }
     <g class="string">
       for i, pose in poses(round) key i {
         <Posed flavor={round.wound.board.links[i]} pose={pose}/>
@@ -46,31 +93,17 @@ fn poses(round: Round) -> List<Pose> {
   }
 }
 
-const guide_lines = lines_between_holes()
+// Shows faintly the sausages that a click on this peg would lay.
+view Preview(wound: Winding, peg: Spot) {
+  longer = wound.wound_to(peg) else return
 
-// A path with a line from each hole to its neighbors, which shows the ways that a strand can run.
-fn lines_between_holes() -> Text {
-  var path = ""
-  for hole in grid.holes() {
-    for heading in [Heading.right, :down_right, :down_left] {
-      if not hole.step(heading).is_hole() { continue }
-      (from, to) = (layout.point_of(hole), layout.point_of(hole.step(heading)))
-      path.add("M{from.x} {from.y.to_fixed(1)}L{to.x} {to.y.to_fixed(1)}")
-    }
-  }
-
-  path
-}
-
-view Pegboard() {
-  <rect class="board" x="10" y="10" width="736" height="580" rx="18"/>
-  <g class="markings">
-    <rect class="danger-zone" x="13" y={layout.bite_line - 17.0} width="730" height="34"/>
-    <path class="bite-line" d="M 22 {layout.bite_line} H 740"/>
-    <path class="guides" d={guide_lines}/>
-    for i, hole in grid.holes() key i {
-      center = layout.point_of(hole)
-      <circle class="hole" cx={center.x} cy={center.y} r="4.5"/>
+  <g class="preview">
+    for i in wound.laid_count()..longer.laid_count() {
+      <Posed
+        key={(i, peg)}
+        flavor={wound.board.links[i]}
+        pose={layout.pose_between(longer.joints[i], longer.joints[i + 1])}
+      />
     }
   </g>
 }

@@ -26,6 +26,7 @@ pub fn remark(round: Round) -> Text {
   if round.phase != :winding { return "Look out! He's behind you!" }
   match round.remark {
     :patter => round.level.patter
+    :no_peg_that_way => "There's no peg that way."
     :snagged(snag) => excuse(snag, round.wound.coiled_count())
   }
 }
