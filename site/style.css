@@ -43,7 +43,28 @@ body { background: var(--night); }
 
 .marquee h1 small { color: var(--cream); font-size: 0.62em; font-style: italic; font-weight: 400; }
 
+.marquee nav { display: flex; gap: 0.4rem; }
+.marquee button { border: 1px solid rgb(255 244 220 / 0.35); background: none; color: var(--cream); }
+.marquee button:hover { background: rgb(255 244 220 / 0.15); }
+
+/* The dialogs are posters for the show. */
+dialog.poster {
+  width: min(54rem, 100vw - 1.5rem);
+  max-width: none;
+  border: 0;
+  border-top: 14px solid var(--red);
+  background: var(--cream);
+  color: var(--ink);
+}
+
+.poster > header { display: flex; align-items: center; justify-content: space-between; }
+.poster h2 { margin: 0; font: 700 1.7rem var(--font-heading); }
+.poster h3 { margin: 0 0 0.2rem; color: var(--red); font: 700 1.1rem var(--font-heading); }
+.poster :is(button, a):focus-visible { outline-color: var(--blue); }
+
 @media (max-width: 860px) {
+  .marquee button { padding-inline: 0.6rem; }
+  .marquee button span { position: absolute; clip-path: inset(50%); }
   .marquee { max-width: 45rem; padding: 0.5rem; }
 }
 

@@ -1,10 +1,13 @@
+import icons { Icon }
 import widgets/shortcuts
 import ./controls
 import ./game
+import ./playbill { Playbill }
 import ./show { Show }
 
 view Page() {
   var listener = shortcuts.Listener()
+  var shows_programme = false
 
   <div
     class="theatre light"
@@ -12,7 +15,13 @@ view Page() {
   >
     <header class="marquee">
       <h1>"One Bite " <small>"of the"</small> " Sausages"</h1>
+      <nav>
+        <button on.click={@shows_programme = true}>
+          <Icon name={icons.scroll_text}/><span>"Programme"</span>
+        </button>
+      </nav>
     </header>
-    <Show/>
+    <Show key={game.bill.label()}/>
+    if @shows_programme { <Playbill on.close={@shows_programme = false}/> }
   </div>
 }

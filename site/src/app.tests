@@ -97,3 +97,13 @@ test "the ledge measures the pieces that a bite would leave" {
   click_pegs(tab, [at(12, 2)])
   expect tab.texts(css(".measures span")) == ["2", "4", "2"]
 }
+
+test "a peg that's out of reach says why" {
+  tab = open_tab("/?level=2")
+  click_pegs(tab, [at(7, -1)])
+  expect remark(tab) == "The string only runs straight along the holes. Try a ringed peg."
+  click_pegs(tab, [at(10, 2)])
+  expect remark(tab) == "There's another peg in the way." and wound_count(tab) == 0
+  click_pegs(tab, [at(6, 2), at(10, 2), at(7, -1), at(11, -1)])
+  expect remark(tab) == "That takes 2 sausages, and the coil has 0." and wound_count(tab) == 3
+}

@@ -1,10 +1,30 @@
 // The state of the game, and the steps that change it.
+import router
+import storage
 import ./controls { Control }
-import ./programme
+import ./programme { Bill }
+import ./progress { Progress }
 import ./round { Round }
 
-pub var round = Round(programme.scripts[0].level())
+live saved = storage.slot("progress", Progress {})
+pub live progress = @saved.value
+
+// This is fixed when the page opens, so that a win doesn't whisk its own level away.
+var opening_bill = @progress.first_unsolved()
+live wanted_bill = programme.read_bill(router.query("level")) else @opening_bill
+
+pub var bill = @wanted_bill
+pub var round = Round(@bill.level_to_play())
 pub live tally = @round.tally()
+
+task follow_address {
+  restart on @wanted_bill
+
+  if @bill == @wanted_bill { return }
+  take_bite.stop()
+  @bill = @wanted_bill
+  @round = Round(@bill.level_to_play())
+}
 
 pub fn run(control: Control) {
   match control {
@@ -20,6 +40,12 @@ pub fn run(control: Control) {
 
 action take_bite() {
   skip if running
+
+  // A win is saved at once, in case the player leaves before the count.
+  if @round.level.is_solved_by(@round.wound) {
+    won = @bill
+    @saved.change(it => it.record_win(won))
+  }
 
   @round.next_phase()
   await sleep(650ms)

@@ -2,6 +2,7 @@
 import test_tabs { BrowserTab, css, wait }
 import ./grid { Spot }
 import ./layout
+import ./words
 
 pub fn point_at(tab: BrowserTab, peg: Spot) {
   center = layout.point_of(peg)
@@ -32,4 +33,11 @@ pub fn labels(tab: BrowserTab, selector: Str) -> List<Text> {
     tab.count(css(selector)),
     i => tab.name_of(css(":nth-child({i + 1} of {selector})")),
   )
+}
+
+pub fn heading(tab: BrowserTab) -> Text { tab.texts(css("hgroup > *")).join(": ") }
+
+// Winds by the keyboard, which needs no real browser.
+pub fn press_pegs(tab: BrowserTab, pegs: [Spot]) {
+  for peg in pegs { tab.press_in(words.peg_name(peg), "enter") }
 }

@@ -25,3 +25,12 @@ test "a level can't be made from a winding that misses its orders" {
   expect Level.of("", "", [Order { customer: :dog, length: 3 }], crowded("ppp")) is not none
   expect Level.of("", "", [Order { customer: :dog, length: 2 }], crowded("ppp")) is none
 }
+
+test "the acts list every level once" {
+  var numbers = List<Int>()
+  for act in Act.all {
+    for number in act.first..=act.last { numbers.push(number) }
+  }
+
+  expect numbers == List.filled_by(scripts.size, i => i + 1)
+}

@@ -12,6 +12,7 @@
 }
 
 hgroup { grid-area: heading; }
+hgroup p { margin: 0; color: var(--gold); font-size: 0.8rem; font-weight: 700; letter-spacing: 0.08em; text-transform: uppercase; }
 hgroup h2 { margin: 0; color: var(--cream); font: 700 1.6rem/1.15 var(--font-heading); }
 
 .booth {

@@ -1,5 +1,6 @@
 // The level that's being played.
 import icons { Icon }
+import router
 import ./game
 import ./ledge { Ledge }
 import ./stage { Stage }
@@ -9,6 +10,7 @@ import ./words
 pub view Show() {
   <main class="show">
     <hgroup>
+      <p>{game.bill.label()}</p>
       <h2>{game.round.level.title}</h2>
     </hgroup>
     <Tickets orders={game.round.level.orders} tally={game.tally}/>
@@ -24,14 +26,27 @@ pub view Show() {
     <div class="prompt-corner">
       <p class="remark" role="status">{words.remark(game.round)}</p>
       if game.tally is some(tally) {
-        <button class="big" autofocus on.click={game.run(:tie_up)}>
-          if tally.is_sold_out() { "Play it again" } else { "Tie them up and try again" }
-        </button>
+        if tally.is_sold_out() {
+          <Applause/>
+        } else {
+          <button class="big" autofocus on.click={game.run(:tie_up)}>
+            "Tie them up and try again"
+          </button>
+        }
       } else {
         <WindingButtons/>
       }
     </div>
   </main>
+}
+
+view Applause() {
+  <button class="big" autofocus on.click={router.push(game.bill.next().address())}>
+    "Next level" <Icon name={icons.arrow_right}/>
+  </button>
+  <div class="tools">
+    <button on.click={game.run(:tie_up)}><Icon name={icons.undo_2}/>"See my winding"</button>
+  </div>
 }
 
 view WindingButtons() {

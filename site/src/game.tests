@@ -1,0 +1,93 @@
+import test_tabs { BrowserTab, css, open_blank_tab, open_tab, role, wait }
+import ./playing { bite_and_wait, heading, labels, press_pegs, remark, wound_count }
+import ./samples { at }
+
+with test_tabs
+
+fn wind_first_level(tab: BrowserTab) { press_pegs(tab, [at(8, -2), at(12, 2)]) }
+
+fn solved_levels(tab: BrowserTab) -> List<Text> {
+  tab.click("Programme")
+  solved = tab.texts(css(".entry:has(.award)"))
+  tab.click("Close")
+  solved
+}
+
+test "every level can be won on the page, one after another" {
+  set_time_limit(2m)
+  tab = open_tab("/")
+  for index, script in programme.scripts {
+    expect heading(tab) == "Level {index + 1}: {script.title}"
+    press_pegs(tab, script.level().known_winding.wound_pegs())
+    bite_and_wait(tab)
+    tab.click("Next level")
+  }
+
+  expect solved_levels(tab).size == 18
+}
+
+test "the brief's own order is two threes, a five and a spicy one" {
+  tab = open_tab("/?level=8")
+  expect tab.texts(css(".wish"))
+    == ["3 of any kind", "3 of any kind", "5 of any kind", "4 with only spicy"]
+  press_pegs(tab, [at(5, 1), at(3, 1), at(6, -2), at(8, -2), at(13, 3)])
+  expect tab.name_of(css(".portion:first-child .links")) == "pork, spicy, spicy"
+  expect tab.count(css(".string .spicy")) == 8 and tab.count(css(".ledge .spicy")) == 8
+  bite_and_wait(tab)
+  expect labels(tab, ".lot") == [
+    "A piece of 3 for Judy",
+    "A piece of 3 for Joey the Clown",
+    "A piece of 5 for Mr Punch",
+    "A piece of 4 for The Devil",
+  ]
+}
+
+test "pieces of the right lengths don't win if their contents are wrong" {
+  tab = open_tab("/?level=7")
+  press_pegs(tab, [at(9, -1), at(11, 1), at(9, 1), at(6, -2)])
+  bite_and_wait(tab)
+  expect tab.texts(css(".lot")) == ["3", "3", "2"]
+  expect remark(tab) == "Oh dear! 3 pieces, and 2 of 3 orders filled."
+  expect tab.texts(css(".let_down .customer")) == ["The Devil"]
+}
+
+test "a win is remembered, and the game picks up at the next level" {
+  tab = open_tab("/")
+  bite_and_wait(tab)
+  expect solved_levels(tab).is_empty()
+  tab.click("Tie them up and try again")
+  wind_first_level(tab)
+  bite_and_wait(tab)
+  expect heading(tab) == "Level 1: First Bite"
+  tab.reload()
+  expect heading(tab) == "Level 2: The Sidestep" and solved_levels(tab) == ["1 First Bite"]
+}
+
+test "leaving in the middle of a bite keeps the win, and spares the next level" {
+  tab = open_tab("/")
+  wind_first_level(tab)
+  tab.click("Bite!")
+  tab.click("Programme")
+  tab.click("5 Fair Shares")
+  wait(5s)
+  expect heading(tab) == "Level 5: Fair Shares" and not tab.is_visible(role(:dialog))
+  expect tab.is_enabled("Bite!") and solved_levels(tab) == ["1 First Bite"]
+  tab.back()
+  expect heading(tab) == "Level 1: First Bite" and wound_count(tab) == 0
+}
+
+test "two tabs that bite at the same time both keep their wins" {
+  (first, second) = (open_tab("/?level=1"), open_tab("/?level=2"))
+  wind_first_level(first)
+  press_pegs(second, [at(5, -1), at(7, -1), at(10, 2)])
+  first.click("Bite!")
+  bite_and_wait(second)
+  expect solved_levels(first) == ["1 First Bite", "2 The Sidestep"]
+}
+
+test "a nonsensical address or a damaged save opens the first level" {
+  tab = open_blank_tab()
+  tab.store(:local, "progress", "sausages")
+  tab.visit("/?level={each("0", "19", "x", "99999999999999999999")}")
+  expect heading(tab) == "Level 1: First Bite"
+}

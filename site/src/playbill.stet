@@ -1,0 +1,42 @@
+// The programme, from which any level can be chosen.
+import icons { Icon }
+import widgets/dialog
+import ./game
+import ./programme { Act, Bill }
+
+pub view Playbill(on.close) {
+  <dialog.Dialog class="poster" aria-label="Programme" on.close={on.close()}>
+    <header>
+      <h2>"Programme"</h2>
+      <button class="ghost icon" aria-label="Close" on.click={on.close()}>
+        <Icon name={icons.x}/>
+      </button>
+    </header>
+    <div class="acts">
+      for act in Act.all {
+        <section>
+          <h3>{act.title}</h3>
+          for number in act.first..=act.last {
+            <Entry bill={:level(number)} on.choose={on.close()}>
+              <b>{number}</b> " {programme.scripts[number - 1].title}"
+            </Entry>
+          }
+        </section>
+      }
+    </div>
+  </dialog.Dialog>
+}
+
+view Entry(bill: Bill, children: view(), on.choose) {
+  <a
+    class="entry"
+    href={bill.address()}
+    aria-current={if bill == game.bill { "page" }}
+    on.click={on.choose()}
+  >
+    <span>children()</span>
+    if game.progress.has_solved(bill) {
+      <span class="award" role="img" aria-label="Solved"><Icon name={icons.check}/></span>
+    }
+  </a>
+}
