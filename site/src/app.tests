@@ -65,7 +65,8 @@ test "the right winding fills every order" {
   click_pegs(tab, [at(8, -2), at(12, 2)])
   expect tab.count(css(".stamp")) == 0
   bite_and_wait(tab)
-  expect remark(tab) == "That's the way to do it! Every order is filled."
+  expect remark(tab)
+    == "That's the way to do it! Every order is filled, and a star for needing no hint."
   expect tab.texts(css(".lot")) == ["2", "4", "2"]
   expect labels(tab, ".lot")
     == ["A piece of 2 for Mr Punch", "A piece of 4 for Judy", "A piece of 2 for Toby the Dog"]

@@ -8,6 +8,7 @@ pub type Control =
   | pull(Heading)
   | unwind
   | start_over
+  | hint
   | bite
   | tie_up
 
@@ -30,6 +31,7 @@ pub fn commands() -> List<Command<Control>> {
     + [
       Command { id: Control.unwind, label: "Unwind a peg", keys: "u" },
       Command { id: Control.start_over, label: "Start over", keys: "r" },
+      Command { id: Control.hint, label: "Hint", keys: "h" },
       Command { id: Control.bite, label: "Bite", keys: "b" },
     ]
 }

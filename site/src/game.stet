@@ -33,6 +33,7 @@ pub fn run(control: Control) {
     :pull(heading) => @round.pull(heading)
     :unwind => @round.step_back()
     :start_over => @round.start_over()
+    :hint => @round.ask_for_hint()
     :bite => if @round.phase == :winding { take_bite() }
     :tie_up => if @round.phase == :counted { @round.next_phase() }
   }
@@ -43,8 +44,8 @@ action take_bite() {
 
   // A win is saved at once, in case the player leaves before the count.
   if @round.level.is_solved_by(@round.wound) {
-    won = @bill
-    @saved.change(it => it.record_win(won))
+    (won, was_hinted) = (@bill, @round.was_hinted)
+    @saved.change(it => it.record_win(won, was_hinted))
   }
 
   @round.next_phase()

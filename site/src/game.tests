@@ -91,3 +91,36 @@ test "a nonsensical address or a damaged save opens the first level" {
   tab.visit("/?level={each("0", "19", "x", "99999999999999999999")}")
   expect heading(tab) == "Level 1: First Bite"
 }
+
+test "a hint points at a peg until the player moves" {
+  tab = open_tab("/")
+  press_pegs(tab, [at(12, 2)])
+  tab.click("Hint")
+  expect remark(tab) == "Psst! That way won't work. Go back to the peg under the arrow."
+  expect tab.name_of(css(".hint")) == "Hint: Peg 2 below the line, hole 3"
+  tab.click("Unwind")
+  expect tab.count(css(".hint")) == 0
+  tab.press("h")
+  expect remark(tab) == "Psst! Wind on to the peg under the arrow."
+  expect tab.attribute(css(".hint"), "transform")
+    == tab.attribute("Peg 2 above the line, hole 5", "transform")
+  wind_first_level(tab)
+  tab.click("Hint")
+  expect remark(tab) == "Psst! You've got it. Let him bite!"
+}
+
+test "a hint forfeits the star even after starting over, but it can be won on another visit" {
+  tab = open_tab("/?level=1")
+  tab.click("Hint")
+  tab.press("r")
+  wind_first_level(tab)
+  bite_and_wait(tab)
+  expect remark(tab) == "That's the way to do it! Every order is filled."
+  tab.click("Programme")
+  expect tab.name_of(css(".award")) == "Solved"
+  tab.reload()
+  wind_first_level(tab)
+  bite_and_wait(tab)
+  tab.click("Programme")
+  expect tab.name_of(css(".award")) == "Solved without a hint"
+}

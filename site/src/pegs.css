@@ -16,6 +16,18 @@
 
 text { fill: #fff; font: 700 20px var(--font-sans); text-anchor: middle; }
 
+.hint path {
+  fill: var(--gold);
+  stroke: var(--ink);
+  stroke-width: 3;
+  stroke-linejoin: round;
+  animation: point 0.45s ease-in-out infinite alternate;
+}
+
+@keyframes point {
+  to { translate: 0 -8px; }
+}
+
 @keyframes beckon {
   50% { transform: scale(0.88); }
 }

@@ -49,3 +49,16 @@ view Peg(peg: Spot, cost: Int?, is_wound: Bool, is_hook: Bool, on.choose) {
     }
   </g>
 }
+
+pub view HintArrow(peg: Spot) {
+  live center = layout.point_of(peg)
+
+  <g
+    class="hint"
+    transform="translate({@center.x} {@center.y})"
+    role="img"
+    aria-label="Hint: {words.peg_name(peg)}"
+  >
+    <path d="M 0 -19 L -21 -41 H -9 V -58 H 9 V -41 H 21 Z"/>
+  </g>
+}

@@ -19,3 +19,5 @@ section { display: grid; align-content: start; gap: 0.3rem; }
 .entry[aria-current] { border-color: var(--red); }
 .entry b { display: inline-block; min-width: 1.2em; color: var(--red); }
 .award { display: flex; color: var(--green); font-size: 1.15rem; }
+.star { color: #9a6a08; }
+.star :global(svg) { fill: var(--gold); }

@@ -35,7 +35,11 @@ view Entry(bill: Bill, children: view(), on.choose) {
     on.click={on.choose()}
   >
     <span>children()</span>
-    if game.progress.has_solved(bill) {
+    if game.progress.has_star(bill) {
+      <span class="award star" role="img" aria-label="Solved without a hint">
+        <Icon name={icons.star}/>
+      </span>
+    } else if game.progress.has_solved(bill) {
       <span class="award" role="img" aria-label="Solved"><Icon name={icons.check}/></span>
     }
   </a>

@@ -2,16 +2,22 @@
 import json { Json }
 import ./programme { Bill, level_count }
 
-pub data Progress { solved: Set<Text> = Set() }
+// A star is for solving a level without a hint.
+pub data Progress { solved: Set<Text> = Set(), starred: Set<Text> = Set() }
 pub Progress is Json
 
 pub fn Progress.has_solved(self, bill: Bill) -> Bool { @solved.has(bill.label()) }
+pub fn Progress.has_star(self, bill: Bill) -> Bool { @starred.has(bill.label()) }
 
-pub fn Progress.record_win(edit self, bill: Bill) {
-  claim @has_solved(bill)
+pub fn Progress.record_win(edit self, bill: Bill, was_hinted: Bool) {
+  claim @has_solved(bill) and @has_star(bill) == (not was_hinted or old @has_star(bill))
+
+  // Playing again never costs anything that was won before.
   claim every label in old @solved { @solved.has(label) }
+  claim every label in old @starred { @starred.has(label) }
 
   @solved.add(bill.label())
+  if not was_hinted { @starred.add(bill.label()) }
 }
 
 // Where someone who comes back to the game picks it up.

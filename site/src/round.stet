@@ -1,6 +1,7 @@
 // One go at a level.
 import ./grid { Heading, Spot }
 import ./level { Level }
+import ./solver { Hint }
 import ./tally { Tally }
 import ./winding { Snag, Winding }
 
@@ -8,13 +9,14 @@ import ./winding { Snag, Winding }
 pub type Phase = winding | lunging | snapped | counted
 
 // What the butcher has to say about the player's last move.
-pub type Remark = patter | snagged(Snag) | no_peg_that_way
+pub type Remark = patter | snagged(Snag) | no_peg_that_way | hinted(Hint)
 
 pub type Round {
   pub readonly level: Level,
   pub readonly wound: Winding,
   pub readonly phase: Phase = :winding,
   pub readonly remark: Remark = :patter,
+  pub readonly was_hinted: Bool = false,
 }
   claim @wound.board == @level.known_winding.board
 
@@ -54,6 +56,20 @@ pub fn Round.can_unwind(self) -> Bool { @phase == :winding and @wound.laid_count
 pub fn Round.step_back(edit self) { @choose(@wound.previous_peg() else return) }
 
 pub fn Round.start_over(edit self) { @choose(copy @wound.board.hook) }
+
+pub fn Round.ask_for_hint(edit self) {
+  if @phase != :winding { return }
+  @remark = :hinted(solver.hint(@level, @wound))
+  @was_hinted = true
+}
+
+// The peg that the hint on show points at.
+pub fn Round.hinted_peg(self) -> Spot? {
+  match @remark {
+    :hinted(:wind_to(peg)) | :hinted(:unwind_to(peg)) => peg
+    else => none
+  }
+}
 
 // After the count, this ties the pieces together again, and hangs them as they were.
 pub fn Round.next_phase(edit self) {

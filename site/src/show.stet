@@ -60,5 +60,8 @@ view WindingButtons() {
     <button disabled={not game.round.can_unwind()} on.click={game.run(:start_over)}>
       <Icon name={icons.rotate_ccw}/>"Start over"
     </button>
+    <button disabled={game.round.phase != :winding} on.click={game.run(:hint)}>
+      <Icon name={icons.lightbulb}/>"Hint"
+    </button>
   </div>
 }

@@ -5,7 +5,7 @@ import ./crocodile { Crocodile }
 import ./grid { Spot }
 import ./layout { Point, Pose }
 import ./pegboard { Pegboard }
-import ./pegs { Pegs }
+import ./pegs { HintArrow, Pegs }
 import ./round { Round }
 import ./sausage { Posed }
 import ./winding { Winding }
@@ -79,6 +79,7 @@ pub view Stage(round: Round, on.choose: Spot, on.drag_over: Spot) {
     if round.phase != :counted {
       <Pegs wound={round.wound} can_wind={round.phase == :winding} on.choose={on.choose(value)}/>
     }
+    if round.hinted_peg() is some(peg) { <HintArrow peg={peg}/> }
     <Crocodile phase={round.phase}/>
     if round.phase == :snapped { <text class="snap" x="378" y="210">"SNAP!"</text> }
   </svg>

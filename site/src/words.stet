@@ -22,17 +22,27 @@ pub fn wish(wanted: Wish) -> Text {
 }
 
 pub fn remark(round: Round) -> Text {
-  if round.tally() is some(tally) { return verdict(tally) }
+  if round.tally() is some(tally) { return verdict(tally, round.was_hinted) }
   if round.phase != :winding { return "Look out! He's behind you!" }
   match round.remark {
     :patter => round.level.patter
     :no_peg_that_way => "There's no peg that way."
+    :hinted(:wind_to(_)) => "Psst! Wind on to the peg under the arrow."
+    :hinted(:unwind_to(_)) => "Psst! That way won't work. Go back to the peg under the arrow."
+    :hinted(:bite_now) => "Psst! You've got it. Let him bite!"
     :snagged(snag) => excuse(snag, round.wound.coiled_count())
   }
 }
 
-fn verdict(tally: Tally) -> Text {
-  if tally.is_sold_out() { return "That's the way to do it! Every order is filled." }
+fn verdict(tally: Tally, was_hinted: Bool) -> Text {
+  if tally.is_sold_out() {
+    return if was_hinted {
+      "That's the way to do it! Every order is filled."
+    } else {
+      "That's the way to do it! Every order is filled, and a star for needing no hint."
+    }
+  }
+
   if tally.pieces.size == 1 {
     return "He bit thin air! The string has to cross the red line."
   }
