@@ -10,8 +10,10 @@ live saved = storage.slot("progress", Progress {})
 pub live progress = @saved.value
 
 // This is fixed when the page opens, so that a win doesn't whisk its own level away.
-var opening_bill = @progress.first_unsolved()
-live wanted_bill = programme.read_bill(router.query("level")) else @opening_bill
+var opening_bill = @progress.first_unsolved(:level(1))
+
+live wanted_bill =
+  programme.read_bill(router.query("level"), router.query("encore")) else @opening_bill
 
 pub var bill = @wanted_bill
 pub var round = Round(@bill.level_to_play())
@@ -24,6 +26,11 @@ task follow_address {
   take_bite.stop()
   @bill = @wanted_bill
   @round = Round(@bill.level_to_play())
+}
+
+// An encore is shared by its link, so one that the game picks up by itself needs its address.
+task name_opening_encore {
+  if @bill is :encore(_) { router.replace(@bill.address()) }
 }
 
 pub fn run(control: Control) {

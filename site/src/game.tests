@@ -1,4 +1,5 @@
 import test_tabs { BrowserTab, css, open_blank_tab, open_tab, role, wait }
+import ./encore
 import ./playing { bite_and_wait, heading, labels, press_pegs, remark, wound_count }
 import ./samples { at }
 
@@ -23,7 +24,9 @@ test "every level can be won on the page, one after another" {
     tab.click("Next level")
   }
 
-  expect solved_levels(tab).size == 18
+  expect solved_levels(tab).size == 18 and heading(tab).starts_with("Encore 1: ")
+  tab.visit("/")
+  expect tab.address() == "/?encore=1"
 }
 
 test "the brief's own order is two threes, a five and a spicy one" {
@@ -88,7 +91,9 @@ test "two tabs that bite at the same time both keep their wins" {
 test "a nonsensical address or a damaged save opens the first level" {
   tab = open_blank_tab()
   tab.store(:local, "progress", "sausages")
-  tab.visit("/?level={each("0", "19", "x", "99999999999999999999")}")
+  tab.visit(
+    each("/?level=0", "/?level=19", "/?level=x", "/?encore=-1", "/?encore=99999999999999999999")
+  )
   expect heading(tab) == "Level 1: First Bite"
 }
 
@@ -123,4 +128,17 @@ test "a hint forfeits the star even after starting over, but it can be won on an
   bite_and_wait(tab)
   tab.click("Programme")
   expect tab.name_of(css(".award")) == "Solved without a hint"
+}
+
+test "an encore can be won, and then the programme offers the next" {
+  tab = open_tab("/")
+  tab.click("Programme")
+  tab.click("Encore 1")
+  expect tab.address() == "/?encore=1" and heading(tab) == "Encore 1: {encore.invent(1).title}"
+  press_pegs(tab, encore.invent(1).known_winding.wound_pegs())
+  bite_and_wait(tab)
+  expect remark(tab).starts_with("That's the way to do it!")
+  tab.click("Programme")
+  tab.click("Encore 2")
+  expect heading(tab) == "Encore 2: {encore.invent(2).title}"
 }

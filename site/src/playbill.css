@@ -21,3 +21,7 @@ section { display: grid; align-content: start; gap: 0.3rem; }
 .award { display: flex; color: var(--green); font-size: 1.15rem; }
 .star { color: #9a6a08; }
 .star :global(svg) { fill: var(--gold); }
+
+.encores { margin-top: 1.1rem; }
+.encores p { margin: 0; }
+.encores .entry { justify-self: start; padding-inline: 1.5rem; }

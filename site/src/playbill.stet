@@ -24,7 +24,20 @@ pub view Playbill(on.close) {
         </section>
       }
     </div>
+    <Encores on.choose={on.close()}/>
   </dialog.Dialog>
+}
+
+view Encores(on.choose) {
+  live next = game.progress.first_unsolved(:encore(1))
+
+  <section class="encores">
+    <h3>"Encores"</h3>
+    <p>
+      "The butcher makes these up as he goes. To set a friend the same one, send them its link."
+    </p>
+    <Entry bill={@next} on.choose={on.choose()}>{@next.label()}</Entry>
+  </section>
 }
 
 view Entry(bill: Bill, children: view(), on.choose) {

@@ -2,6 +2,7 @@
 import ./acts/one
 import ./acts/three
 import ./acts/two
+import ./encore
 import ./level { Level, Script }
 
 pub const scripts: List<Script> = one.scripts + two.scripts + three.scripts
@@ -15,19 +16,22 @@ pub table Act | title: Str                | first: LevelNumber | last: LevelNumb
 pub const level_count = 18
 
 pub type LevelNumber = Int where 1 <= it <= level_count
+pub type EncoreNumber = Int where 1 <= it <= 999_999
 
 // Says which level is meant, as an address does.
-pub type Bill = level(LevelNumber)
+pub type Bill = level(LevelNumber) | encore(EncoreNumber)
 
 pub fn Bill.level_to_play(self) -> Level {
   match self {
     :level(number) => scripts[number - 1].level()
+    :encore(number) => encore.invent(number)
   }
 }
 
 pub fn Bill.next(self) -> Bill {
   match self {
-    :level(number) => :level(LevelNumber.of(number + 1) else 1)
+    :level(number) => if number < level_count { :level(number + 1) } else { :encore(1) }
+    :encore(number) => :encore(EncoreNumber.of(number + 1) else 1)
   }
 }
 
@@ -35,14 +39,19 @@ pub fn Bill.next(self) -> Bill {
 pub fn Bill.label(self) -> Text {
   match self {
     :level(number) => "Level {number}"
+    :encore(number) => "Encore {number}"
   }
 }
 
 pub fn Bill.address(self) -> Href {
   match self {
     :level(number) => "?level={number}"
+    :encore(number) => "?encore={number}"
   }
 }
 
-// Reads an address's parameter, which anyone may have typed.
-pub fn read_bill(level: Str?) -> Bill? { Bill.level(try LevelNumber.of(try (try level).to_int())) }
+// Reads an address's parameters, which anyone may have typed.
+pub fn read_bill(level_text: Str?, encore_text: Str?) -> Bill? {
+  if level_text is some(text) { return Bill.level(try LevelNumber.of(try text.to_int())) }
+  Bill.encore(try EncoreNumber.of(try (try encore_text).to_int()))
+}

@@ -1,6 +1,6 @@
 // Which levels the player has solved. This is saved in the browser.
 import json { Json }
-import ./programme { Bill, level_count }
+import ./programme { Bill }
 
 // A star is for solving a level without a hint.
 pub data Progress { solved: Set<Text> = Set(), starred: Set<Text> = Set() }
@@ -20,11 +20,11 @@ pub fn Progress.record_win(edit self, bill: Bill, was_hinted: Bool) {
   if not was_hinted { @starred.add(bill.label()) }
 }
 
-// Where someone who comes back to the game picks it up.
-pub fn Progress.first_unsolved(self) -> Bill {
-  for number in 1..=level_count {
-    if not @has_solved(:level(number)) { return :level(number) }
+pub fn Progress.first_unsolved(self, from: Bill) -> Bill {
+  var bill = from
+  for _ in 0..@solved.size {
+    if @has_solved(bill) { bill = bill.next() }
   }
 
-  :level(1)
+  bill
 }
