@@ -1,9 +1,11 @@
 import icons { Icon }
 import widgets/shortcuts
+import widgets/tooltips
 import ./controls
 import ./game
 import ./playbill { Playbill }
 import ./show { Show }
+import ./sounds
 
 view Page() {
   var listener = shortcuts.Listener()
@@ -19,9 +21,19 @@ view Page() {
         <button on.click={@shows_programme = true}>
           <Icon name={icons.scroll_text}/><span>"Programme"</span>
         </button>
+        <button
+          class="icon"
+          aria-label="Sound"
+          data-tip="Sound"
+          aria-pressed={sounds.is_on}
+          on.click={sounds.toggle()}
+        >
+          <Icon name={if sounds.is_on { icons.volume_2 } else { icons.volume_x }}/>
+        </button>
       </nav>
     </header>
     <Show key={game.bill.label()}/>
     if @shows_programme { <Playbill on.close={@shows_programme = false}/> }
+    <tooltips.Tooltips/>
   </div>
 }

@@ -70,7 +70,7 @@ test "the right winding fills every order" {
   expect tab.texts(css(".lot")) == ["2", "4", "2"]
   expect labels(tab, ".lot")
     == ["A piece of 2 for Mr Punch", "A piece of 4 for Judy", "A piece of 2 for Toby the Dog"]
-  expect tab.count(role(:img, "Served")) == 3
+  expect tab.count(role(:img, "Served")) == 3 and tab.count(css(".confetti")) == 1
 }
 
 test "a miss shows who went without, and which piece nobody wanted" {
@@ -80,6 +80,7 @@ test "a miss shows who went without, and which piece nobody wanted" {
   expect remark(tab) == "Oh dear! 2 pieces, and 1 of 3 orders filled."
   expect labels(tab, ".lot") == ["A piece of 2 for Mr Punch", "A piece of 6 for nobody"]
   expect tab.texts(css(".let_down .customer")) == ["Judy", "Toby the Dog"]
+  expect tab.count(css(".confetti")) == 0
 }
 
 test "a bite with nothing across the line leaves the string whole" {
@@ -107,4 +108,12 @@ test "a peg that's out of reach says why" {
   expect remark(tab) == "There's another peg in the way." and wound_count(tab) == 0
   click_pegs(tab, [at(6, 2), at(10, 2), at(7, -1), at(11, -1)])
   expect remark(tab) == "That takes 2 sausages, and the coil has 0." and wound_count(tab) == 3
+}
+
+test "the sound stays off once it's turned off" {
+  tab = open_tab("/")
+  expect tab.attribute("Sound", "aria-pressed") == "true"
+  tab.click("Sound")
+  tab.reload()
+  expect tab.attribute("Sound", "aria-pressed") == "false"
 }

@@ -5,6 +5,7 @@ import ./controls { Control }
 import ./programme { Bill }
 import ./progress { Progress }
 import ./round { Round }
+import ./sounds
 
 live saved = storage.slot("progress", Progress {})
 pub live progress = @saved.value
@@ -34,6 +35,7 @@ task name_opening_encore {
 }
 
 pub fn run(control: Control) {
+  laid_before = @round.wound.laid_count()
   match control {
     :choose(peg) => @round.choose(peg)
     :drag_over(peg) => @round.drag_over(peg)
@@ -44,20 +46,26 @@ pub fn run(control: Control) {
     :bite => if @round.phase == :winding { take_bite() }
     :tie_up => if @round.phase == :counted { @round.next_phase() }
   }
+
+  laid = @round.wound.laid_count()
+  if laid != laid_before { sounds.pluck(laid) }
 }
 
 action take_bite() {
   skip if running
 
   // A win is saved at once, in case the player leaves before the count.
-  if @round.level.is_solved_by(@round.wound) {
-    (won, was_hinted) = (@bill, @round.was_hinted)
-    @saved.change(it => it.record_win(won, was_hinted))
-  }
+  is_win = @round.level.is_solved_by(@round.wound)
+  if is_win { save_win(@bill, @round.was_hinted) }
 
   @round.next_phase()
+  sounds.growl()
   await sleep(650ms)
   @round.next_phase()
+  sounds.snap()
   await sleep(750ms)
   @round.next_phase()
+  if is_win { sounds.fanfare() } else { sounds.groan() }
 }
+
+fn save_win(won: Bill, was_hinted: Bool) { @saved.change(it => it.record_win(won, was_hinted)) }

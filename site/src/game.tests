@@ -17,6 +17,9 @@ fn solved_levels(tab: BrowserTab) -> List<Text> {
 test "every level can be won on the page, one after another" {
   set_time_limit(2m)
   tab = open_tab("/")
+
+  // Sound would move this long test to a real browser.
+  tab.click("Sound")
   for index, script in programme.scripts {
     expect heading(tab) == "Level {index + 1}: {script.title}"
     press_pegs(tab, script.level().known_winding.wound_pegs())

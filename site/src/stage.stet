@@ -1,5 +1,6 @@
 // The picture in the booth, where the string is wound.
 import ./bite { bite }
+import ./confetti { Confetti }
 import ./counter { Counter }
 import ./crocodile { Crocodile }
 import ./grid { Spot }
@@ -82,6 +83,7 @@ pub view Stage(round: Round, on.choose: Spot, on.drag_over: Spot) {
     if round.hinted_peg() is some(peg) { <HintArrow peg={peg}/> }
     <Crocodile phase={round.phase}/>
     if round.phase == :snapped { <text class="snap" x="378" y="210">"SNAP!"</text> }
+    if round.tally() is some(tally) and tally.is_sold_out() { <Confetti/> }
   </svg>
 }
 
