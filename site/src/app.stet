@@ -3,6 +3,7 @@ import widgets/shortcuts
 import widgets/tooltips
 import ./controls
 import ./game
+import ./help { Help }
 import ./playbill { Playbill }
 import ./show { Show }
 import ./sounds
@@ -10,6 +11,7 @@ import ./sounds
 view Page() {
   var listener = shortcuts.Listener()
   var shows_programme = false
+  var shows_help = false
 
   <div
     class="theatre light"
@@ -20,6 +22,9 @@ view Page() {
       <nav>
         <button on.click={@shows_programme = true}>
           <Icon name={icons.scroll_text}/><span>"Programme"</span>
+        </button>
+        <button on.click={@shows_help = true}>
+          <Icon name={icons.circle_help}/><span>"How to play"</span>
         </button>
         <button
           class="icon"
@@ -34,6 +39,7 @@ view Page() {
     </header>
     <Show key={game.bill.label()}/>
     if @shows_programme { <Playbill on.close={@shows_programme = false}/> }
+    if @shows_help { <Help on.close={@shows_help = false}/> }
     <tooltips.Tooltips/>
   </div>
 }

@@ -117,3 +117,14 @@ test "the sound stays off once it's turned off" {
   tab.reload()
   expect tab.attribute("Sound", "aria-pressed") == "false"
 }
+
+test "the keys that the help lists do nothing until it's closed" {
+  tab = open_tab("/")
+  tab.click("How to play")
+  expect tab.has_text(role(:dialog), "Pull up and right")
+  tab.press("e")
+  expect wound_count(tab) == 0
+  tab.press("escape")
+  tab.press("e")
+  expect wound_count(tab) == 1
+}

@@ -1,17 +1,11 @@
 // The programme, from which any level can be chosen.
 import icons { Icon }
-import widgets/dialog
 import ./game
+import ./poster { Poster }
 import ./programme { Act, Bill }
 
 pub view Playbill(on.close) {
-  <dialog.Dialog class="poster" aria-label="Programme" on.close={on.close()}>
-    <header>
-      <h2>"Programme"</h2>
-      <button class="ghost icon" aria-label="Close" on.click={on.close()}>
-        <Icon name={icons.x}/>
-      </button>
-    </header>
+  <Poster title="Programme" on.close={on.close()}>
     <div class="acts">
       for act in Act.all {
         <section>
@@ -25,7 +19,7 @@ pub view Playbill(on.close) {
       }
     </div>
     <Encores on.choose={on.close()}/>
-  </dialog.Dialog>
+  </Poster>
 }
 
 view Encores(on.choose) {

@@ -5,7 +5,7 @@ import ../orders { Order }
 pub const scripts: List<Script> = [
   Script {
     title: "First Bite",
-    patter: "Click a ringed peg, or drag the string to it. Then let him bite!",
+    patter: "Click a ringed peg, or drag the string to it. He bites along the red line, and the pieces have to match the orders.",
     orders: [
       Order { customer: :punch, length: 2 },
       Order { customer: :judy, length: 4 },
