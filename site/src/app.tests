@@ -56,7 +56,7 @@ test "after a miss, the string is hung as it was" {
   tab = open_tab("/")
   click_pegs(tab, [at(8, -2)])
   bite_and_wait(tab)
-  tab.click("Tie them up and try again")
+  tab.double_click("Tie them up and try again")
   expect wound_count(tab) == 1 and tab.is_enabled("Bite!")
 }
 

@@ -26,14 +26,21 @@ pub fn point_of(spot: Spot) -> Point {
   }
 }
 
-// The peg that a point is close to. This reaches less than halfway to the next row, so a drag along
-// a strand doesn't catch the pegs beside it.
-pub fn peg_near(pegs: [Spot], point: Point) -> Spot? {
-  pegs.first_where(peg => {
-    center = point_of(peg)
-    (center.x - point.x).hypot(center.y - point.y) < row_height * 0.49
-  })
+// This is less than halfway to the next row, so a drag along a strand doesn't catch the pegs beside
+// it.
+pub const drag_reach = row_height * 0.49
+
+// A tap can be further off, since the pegs are small on a phone.
+pub const tap_reach = link_length * 0.7
+
+// The nearest peg to a point, if it's within reach.
+pub fn peg_near(pegs: [Spot], point: Point, reach: F64) -> Spot? {
+  pegs
+    .filter(peg => distance(point_of(peg), point) < reach)
+    .min_by(peg => distance(point_of(peg), point))
 }
+
+fn distance(a: Point, b: Point) -> F64 { (a.x - b.x).hypot(a.y - b.y) }
 
 // A pose for every sausage of the string, in order.
 pub fn wound_poses(wound: Winding) -> List<Pose> {

@@ -1,8 +1,6 @@
 import ./grid { Heading }
 import ./samples { at, crowded, wander }
 
-fn distance(a: Point, b: Point) -> F64 { (a.x - b.x).hypot(a.y - b.y) }
-
 test "neighboring holes are drawn one sausage apart" (heading: Heading) {
   apart = distance(point_of(at(6, 2)), point_of(at(6, 2).step(heading)))
   expect (apart - 88.0).abs() < 0.001
@@ -17,9 +15,13 @@ test "every sausage is drawn, and the coil stays clear of the bite line" (headin
 
 test "a point between pegs is near neither" {
   pegs = [at(0, 2), at(2, 2)]
-  expect peg_near(pegs, Point { x: 100.0, y: 452.0 }) == at(0, 2)
-  expect peg_near(pegs, Point { x: 114.0, y: 452.0 }) is none
-  expect peg_near(pegs, Point { x: 130.0, y: 452.0 }) == at(2, 2)
+  expect peg_near(pegs, Point { x: 100.0, y: 452.0 }, drag_reach) == at(0, 2)
+  expect peg_near(pegs, Point { x: 114.0, y: 452.0 }, drag_reach) is none
+  expect peg_near(pegs, Point { x: 130.0, y: 452.0 }, drag_reach) == at(2, 2)
+}
+
+test "a tap within reach of two pegs goes to the nearer" {
+  expect peg_near([at(0, 2), at(2, 2)], Point { x: 118.0, y: 452.0 }, tap_reach) == at(2, 2)
 }
 
 test "straightened pieces fit on the counter, and don't overlap" {

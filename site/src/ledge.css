@@ -16,6 +16,7 @@
 .portion { flex-basis: 0; min-width: 0; margin: 0; }
 .links, .measures { display: flex; }
 .links svg { flex: 1 1 0; min-width: 0; height: 22px; overflow: visible; }
+.long .links svg { height: 16px; }
 
 .measures span {
   flex-basis: 0;

@@ -31,3 +31,7 @@ text { fill: #fff; font: 700 20px var(--font-sans); text-anchor: middle; }
 @keyframes beckon {
   50% { transform: scale(0.88); }
 }
+
+@media (max-width: 560px) {
+  .peg > * { scale: 1.35; }
+}

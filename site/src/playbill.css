@@ -17,7 +17,7 @@ section { display: grid; align-content: start; gap: 0.3rem; }
 
 .entry:hover { border-color: var(--gold); }
 .entry[aria-current] { border-color: var(--red); }
-.entry b { display: inline-block; min-width: 1.2em; color: var(--red); }
+.entry b { display: inline-block; min-width: 1.4em; color: var(--red); }
 .award { display: flex; color: var(--green); font-size: 1.15rem; }
 .star { color: #9a6a08; }
 .star :global(svg) { fill: var(--gold); }

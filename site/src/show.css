@@ -5,7 +5,7 @@
     "booth heading" auto
     "booth orders" auto
     "booth corner" 1fr
-    / minmax(0, max(36rem, (100dvh - 15.5rem) * 940 / 600)) 20rem;
+    / minmax(0, max(36rem, (100dvh - 14rem) * 940 / 600)) 20rem;
   justify-content: center;
   gap: 0.75rem 1.75rem;
   padding: 0 1.5rem 1rem;
@@ -26,15 +26,17 @@ hgroup h2 { margin: 0; color: var(--cream); font: 700 1.6rem/1.15 var(--font-hea
 
 /* A scallop hangs from the end of each stripe. */
 .awning {
+  --drop: 30px;
+  --scallop: 16px;
   position: relative;
-  height: 46px;
-  margin: 0 -14px -14px;
+  height: calc(var(--drop) + var(--scallop));
+  margin: 0 -14px -10px;
   border-radius: 14px 14px 0 0;
   background:
-    linear-gradient(rgb(0 0 0 / 0.18), transparent) 0 0 / 100% 30px no-repeat,
-    repeating-linear-gradient(90deg, var(--red) 0 5%, var(--cream) 0 10%) 0 0 / 100% 30px no-repeat,
-    radial-gradient(25% 100% at 25% 0, var(--red) 97%, transparent) 0 30px / 10% 16px repeat-x,
-    radial-gradient(25% 100% at 75% 0, var(--cream) 97%, transparent) 0 30px / 10% 16px repeat-x;
+    linear-gradient(rgb(0 0 0 / 0.18), transparent) 0 0 / 100% var(--drop) no-repeat,
+    repeating-linear-gradient(90deg, var(--red) 0 5%, var(--cream) 0 10%) 0 0 / 100% var(--drop) no-repeat,
+    radial-gradient(25% 100% at 25% 0, var(--red) 97%, transparent) 0 var(--drop) / 10% var(--scallop) repeat-x,
+    radial-gradient(25% 100% at 75% 0, var(--cream) 97%, transparent) 0 var(--drop) / 10% var(--scallop) repeat-x;
   filter: drop-shadow(0 3px 2px rgb(0 0 0 / 0.4));
   pointer-events: none;
 }
@@ -72,6 +74,8 @@ hgroup h2 { margin: 0; color: var(--cream); font: 700 1.6rem/1.15 var(--font-hea
 
   hgroup h2 { font-size: 1.25rem; }
   .booth { padding: 0 4px 6px; }
-  .awning { margin: 0 -4px -12px; }
+  .awning { --drop: 12px; --scallop: 9px; margin: 0 -4px -6px; }
+  hgroup { display: flex; align-items: baseline; gap: 0.6rem; }
+  hgroup p { flex: none; }
   .remark { min-height: 2lh; font-size: 1rem; }
 }

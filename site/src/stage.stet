@@ -23,20 +23,20 @@ pub view Stage(round: Round, on.choose: Spot, on.drag_over: Spot) {
   var hand: Hand? = none
   var pointed_peg: Spot? = none
 
-  fn peg_under(event: PointerEvent) -> Spot? {
-    layout.peg_near(round.wound.board.pegs, point_under(event))
+  fn peg_under(event: PointerEvent, reach: F64) -> Spot? {
+    layout.peg_near(round.wound.board.pegs, point_under(event), reach)
   }
 
   fn press(event: PointerEvent) {
     if event.button != 0 or (@hand is some(hand) and hand.pointer != event.id) { return }
     @hand = Hand { pointer: event.id, at: point_under(event) }
-    @pointed_peg = peg_under(event)
+    @pointed_peg = peg_under(event, if event.touch { layout.tap_reach } else { layout.drag_reach })
     on.choose(@pointed_peg else return)
   }
 
   fn move(event: PointerEvent) {
     if @hand is some(hand) and hand.pointer != event.id { return }
-    peg = peg_under(event)
+    peg = peg_under(event, layout.drag_reach)
     is_new_peg = peg != @pointed_peg
     @pointed_peg = peg
     if @hand is none { return }

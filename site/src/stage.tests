@@ -62,3 +62,14 @@ test "the keys pull the string in six directions" {
   tab.press("u")
   expect wound_count(tab) == 0
 }
+
+test "the largest level fits a phone, and a laptop's window" {
+  tab = open_tab("/?level=18")
+  (width, height) = each((360, 800), (1280, 720))
+  tab.resize(width, height)
+  expect not tab.overflows_horizontally(css("html"))
+  for part in [".booth", ".tools"] {
+    box = tab.bounding_box(css(part))
+    expect box.y + box.height <= F64(height)
+  }
+}

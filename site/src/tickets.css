@@ -5,7 +5,7 @@
   display: flex;
   align-items: center;
   gap: 0.5rem;
-  padding: 0.1rem 0.6rem 0.1rem 0.35rem;
+  padding: 0.1rem 0.9rem 0.1rem 0.35rem;
   border-radius: 8px;
   background: var(--cream);
   color: var(--ink);
