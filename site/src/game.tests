@@ -145,3 +145,9 @@ test "an encore can be won, and then the programme offers the next" {
   tab.click("Encore 2")
   expect heading(tab) == "Encore 2: {encore.invent(2).title}"
 }
+
+test "nothing that's pressed at random breaks the page" {
+  set_time_limit(2m)
+  tab = open_tab(each("/", "/?level=18", "/?encore=4"))
+  tab.run_random_steps(60)
+}

@@ -1,5 +1,5 @@
-import test_tabs { BrowserTab, css, open_tab }
-import ./playing { point_at, remark, wound_count }
+import test_tabs { BrowserTab, css, open_tab, wait }
+import ./playing { bite_and_wait, point_at, press_pegs, remark, wound_count }
 import ./samples { at }
 
 with test_tabs
@@ -72,4 +72,47 @@ test "the largest level fits a phone, and a laptop's window" {
     box = tab.bounding_box(css(part))
     expect box.y + box.height <= F64(height)
   }
+}
+
+// The middle of each sausage on the stage, to the nearest ten of the viewBox's units.
+fn sausage_centers(tab: BrowserTab) -> List<(F64, F64)> {
+  stage = tab.bounding_box(css("#stage"))
+  tens = 94.0 / stage.width
+  tab.bounding_boxes(css(".string .twist")).map(
+    box => (
+      ((box.x + box.width / 2.0 - stage.x) * tens).round() * 10.0,
+      ((box.y + box.height / 2.0 - stage.y) * tens).round() * 10.0,
+    )
+  )
+}
+
+test "the sausages are drawn along the winding, and then in a row for each piece" {
+  tab = open_tab("/?level=7")
+  tab.set_reduced_motion(true)
+  press_pegs(tab, [at(9, -1), at(11, 1), at(14, -2)])
+  wait(1s)
+
+  // The hook is at (290, 224), and the pegs at (466, 224), (554, 376) and (686, 148).
+  expect sausage_centers(tab)[..7] == [
+    (330.0, 220.0), (420.0, 220.0), (490.0, 260.0), (530.0, 340.0), (580.0, 340.0), (620.0, 260.0),
+    (660.0, 190.0),
+  ]
+  expect tab.count(css(".string > :nth-child(-n + 5) .pork")) == 5
+  expect tab.count(css(".string > :nth-child(n + 6) .spicy")) == 3
+
+  bite_and_wait(tab)
+  expect sausage_centers(tab) == [
+    (140.0, 220.0), (230.0, 220.0), (320.0, 220.0),
+    (140.0, 300.0), (230.0, 300.0),
+    (140.0, 380.0), (230.0, 380.0), (320.0, 380.0),
+  ]
+}
+
+test "a finger that lands beside a ringed peg winds to it, and can drag on from there" {
+  tab = open_tab("/")
+  tab.finger_down(css("#stage"), 470.0, 148.0)
+  expect wound_count(tab) == 1
+  tab.finger_move(css("#stage"), 598.0, 452.0)
+  tab.finger_up()
+  expect tab.texts(css(".measures span")) == ["2", "4", "2"]
 }
