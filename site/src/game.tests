@@ -1,6 +1,6 @@
 import test_tabs { BrowserTab, css, open_blank_tab, open_tab, role, wait }
 import ./encore
-import ./playing { bite_and_wait, heading, labels, press_pegs, remark, wound_count }
+import ./playing { bite_and_wait, drawn_links, heading, labels, press_pegs, remark, wound_count }
 import ./samples { at }
 
 with test_tabs
@@ -38,7 +38,8 @@ test "the brief's own order is two threes, a five and a spicy one" {
     == ["3 of any kind", "3 of any kind", "5 of any kind", "4 with only spicy"]
   press_pegs(tab, [at(5, 1), at(3, 1), at(6, -2), at(8, -2), at(13, 3)])
   expect tab.name_of(css(".portion:first-child .links")) == "pork, spicy, spicy"
-  expect tab.count(css(".string .spicy")) == 8 and tab.count(css(".ledge .spicy")) == 8
+  ledge = [1, 2, 3, 4].map(piece => drawn_links(tab, ".portion:nth-child({piece}) .links"))
+  expect ledge == ["pss", "pss", "ppppp", "ssss"]
   bite_and_wait(tab)
   expect labels(tab, ".lot") == [
     "A piece of 3 for Judy",
@@ -46,6 +47,16 @@ test "the brief's own order is two threes, a five and a spicy one" {
     "A piece of 5 for Mr Punch",
     "A piece of 4 for The Devil",
   ]
+  expect tab.count(css(".lot[aria-label$=Devil] .devil")) == 1
+  expect tab.count(css(".lot[aria-label$=Punch] .punch")) == 1
+}
+
+test "a ticket pictures the flavor that it names, and crosses out one that's refused" {
+  tab = open_tab("/?level=11")
+  expect tab.texts(css(".ticket:has(.pudding) .wish"))
+    == ["3 with only pudding", "3 with no pudding"]
+  expect tab.texts(css(".ticket:has(.spicy) .wish")) == ["4 with exactly 1 spicy"]
+  expect tab.texts(css(".ticket:has(.refusal) .wish")) == ["3 with no pudding"]
 }
 
 test "pieces of the right lengths don't win if their contents are wrong" {

@@ -1,5 +1,6 @@
 // Steps and questions that the page tests share.
 import test_tabs { BrowserTab, css, wait }
+import ./board { Flavor }
 import ./grid { Spot }
 import ./layout
 import ./words
@@ -40,4 +41,18 @@ pub fn heading(tab: BrowserTab) -> Text { tab.texts(css("hgroup > *")).join(": "
 // Winds by the keyboard, which needs no real browser.
 pub fn press_pegs(tab: BrowserTab, pegs: [Spot]) {
   for peg in pegs { tab.press_in(words.peg_name(peg), "enter") }
+}
+
+// The letters of the sausages that are drawn in an element, which has a child for each.
+pub fn drawn_links(tab: BrowserTab, parent: Str) -> Text {
+  var letters = ""
+  for child in 1..=tab.count(css("{parent} > *")) {
+    for flavor in Flavor.all {
+      if tab.count(css("{parent} > :nth-child({child}) .{flavor.name}")) == 1 {
+        letters.push_char(flavor.letter)
+      }
+    }
+  }
+
+  letters
 }

@@ -1,5 +1,5 @@
 import test_tabs { BrowserTab, css, open_tab, wait }
-import ./playing { bite_and_wait, point_at, press_pegs, remark, wound_count }
+import ./playing { bite_and_wait, drawn_links, point_at, press_pegs, remark, wound_count }
 import ./samples { at }
 
 with test_tabs
@@ -10,6 +10,13 @@ test "pointing at a peg previews its strand, without winding it" {
   expect tab.count(css(".preview .sausage")) == 4 and wound_count(tab) == 0
   point_at(tab, at(2, -2))
   expect tab.count(css(".preview .sausage")) == 0
+}
+
+test "a preview shows the flavors that come next" {
+  tab = open_tab("/?level=7")
+  press_pegs(tab, [at(9, -1), at(11, 1)])
+  point_at(tab, at(14, -2))
+  expect drawn_links(tab, ".preview") == "pss"
 }
 
 test "a drag winds each peg that it reaches, and unwinds when it goes back" {
@@ -97,8 +104,7 @@ test "the sausages are drawn along the winding, and then in a row for each piece
     (330.0, 220.0), (420.0, 220.0), (490.0, 260.0), (530.0, 340.0), (580.0, 340.0), (620.0, 260.0),
     (660.0, 190.0),
   ]
-  expect tab.count(css(".string > :nth-child(-n + 5) .pork")) == 5
-  expect tab.count(css(".string > :nth-child(n + 6) .spicy")) == 3
+  expect drawn_links(tab, ".string") == "pppppsss"
 
   bite_and_wait(tab)
   expect sausage_centers(tab) == [
