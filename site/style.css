@@ -62,10 +62,10 @@ dialog.poster {
 .poster h3 { margin: 0 0 0.2rem; color: var(--red); font: 700 1.1rem var(--font-heading); }
 .poster :is(button, a):focus-visible { outline-color: var(--blue); }
 
-@media (max-width: 860px) {
+@media (max-width: 700px), (orientation: portrait) {
   .marquee button { padding-inline: 0.6rem; }
   .marquee button span { position: absolute; clip-path: inset(50%); }
-  .marquee { max-width: 45rem; padding: 0.5rem; }
+  .marquee { max-width: 53rem; padding: 0.5rem; }
 }
 
 @media (prefers-reduced-motion: reduce) {

@@ -29,7 +29,7 @@
 .laid { border-top: 3px solid var(--blue); color: var(--blue); font: 700 1.1rem/1.5rem var(--font-sans); }
 .coiled { border-top: 3px dotted #a8875a; color: #725543; font: 0.9rem/1.5rem var(--font-sans); }
 
-@media (max-width: 860px) {
+@media (max-width: 700px), (orientation: portrait) {
   .ledge { margin: 0 -6px; padding: 0.6rem 0.5rem 0.1rem; border-width: 3px 0; }
   .links svg { height: 16px; }
   .coiled { font-size: 0.75rem; }

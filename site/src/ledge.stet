@@ -4,7 +4,7 @@ import ./sausage { Sausage }
 import ./winding { Winding }
 
 // On a phone, a longer string than this has to zigzag to fit.
-const most_in_a_line = 14
+const most_in_a_line = 19
 
 pub view Ledge(wound: Winding) {
   <ol

@@ -65,9 +65,9 @@ hgroup h2 { margin: 0; color: var(--cream); font: 700 1.6rem/1.15 var(--font-hea
 .tools { display: flex; gap: 0.5rem; }
 .tools button { flex: 1 1 auto; padding-inline: 0.5rem; }
 
-@media (max-width: 860px) {
+@media (max-width: 700px), (orientation: portrait) {
   .show {
-    grid-template: "heading" "orders" "booth" "corner" / minmax(0, 44rem);
+    grid-template: "heading" "orders" "booth" "corner" / minmax(0, 52rem);
     gap: 0.6rem;
     padding: 0 0.5rem 1rem;
   }

@@ -70,9 +70,9 @@ test "the keys pull the string in six directions" {
   expect wound_count(tab) == 0
 }
 
-test "the largest level fits a phone, and a laptop's window" {
+test "the largest level fits a phone, a tablet and a laptop's window" {
   tab = open_tab("/?level=18")
-  (width, height) = each((360, 800), (1280, 720))
+  (width, height) = each((360, 800), (820, 1180), (1280, 720))
   tab.resize(width, height)
   expect not tab.overflows_horizontally(css("html"))
   for part in [".booth", ".tools"] {

@@ -43,7 +43,7 @@
   from { scale: 2.5; opacity: 0; }
 }
 
-@media (max-width: 860px) {
+@media (max-width: 700px), (orientation: portrait) {
   .tickets { grid-template-columns: 1fr 1fr; }
   .ticket { gap: 0.25rem; min-height: 2.6rem; padding: 0.1rem 0.3rem 0.1rem 0.15rem; }
   .portrait { width: 2.2rem; }
