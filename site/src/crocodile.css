@@ -14,7 +14,7 @@
 .jaw { --way: -0.8; rotate: calc(var(--way) * var(--gape)); transition: rotate 0.45s ease-out; }
 .jaw.upper { --way: 1; }
 .snout { transition: translate 0.45s ease-in-out; }
-.winding { --gape: 22deg; }
+.winding { --gape: 22deg; cursor: pointer; }
 .lunging { --gape: 11deg; }
 .snapped { --gape: 0deg; }
 .counted { --gape: 2deg; }

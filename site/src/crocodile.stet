@@ -3,11 +3,13 @@
 import ./layout
 import ./round { Phase }
 
-pub view Crocodile(phase: Phase) {
+pub view Crocodile(phase: Phase, on.poke) {
   <g
     class="crocodile {phase.name}"
     transform="translate(862 {layout.bite_line})"
     aria-hidden="true"
+    on.pointerdown={event.stop_propagation()}
+    on.click={on.poke()}
   >
     <clipPath id="past-the-hinge"><rect x="-900" y="-100" width="910" height="200"/></clipPath>
     <Body/>

@@ -20,6 +20,7 @@ pub view Show() {
         round={game.round}
         on.choose={game.run(:choose(value))}
         on.drag_over={game.run(:drag_over(value))}
+        on.bite={game.run(:bite)}
       />
       <Ledge wound={game.round.wound}/>
     </div>

@@ -19,7 +19,7 @@ fn point_under(event: PointerEvent) -> Point {
   Point { x: event.x * scale, y: event.y * scale }
 }
 
-pub view Stage(round: Round, on.choose: Spot, on.drag_over: Spot) {
+pub view Stage(round: Round, on.choose: Spot, on.drag_over: Spot, on.bite) {
   var hand: Hand? = none
   var pointed_peg: Spot? = none
 
@@ -81,7 +81,7 @@ pub view Stage(round: Round, on.choose: Spot, on.drag_over: Spot) {
       <Pegs wound={round.wound} can_wind={round.phase == :winding} on.choose={on.choose(value)}/>
     }
     if round.hinted_peg() is some(peg) { <HintArrow peg={peg}/> }
-    <Crocodile phase={round.phase}/>
+    <Crocodile phase={round.phase} on.poke={on.bite()}/>
     if round.phase == :snapped { <text class="snap" x="378" y="210">"SNAP!"</text> }
     if round.tally() is some(tally) and tally.is_sold_out() { <Confetti/> }
   </svg>

@@ -122,3 +122,15 @@ test "a finger that lands beside a ringed peg winds to it, and can drag on from 
   tab.finger_up()
   expect tab.texts(css(".measures span")) == ["2", "4", "2"]
 }
+
+test "a click on the crocodile makes him bite, but a drag that ends on him doesn't" {
+  tab = open_tab("/")
+  point_at(tab, at(4, 2))
+  tab.pointer_down()
+  tab.point_at(css("#stage"), 890.0, 290.0)
+  tab.pointer_up()
+  expect tab.is_enabled("Bite!")
+  tab.pointer_down()
+  tab.pointer_up()
+  expect tab.is_disabled("Bite!")
+}
