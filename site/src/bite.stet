@@ -44,6 +44,8 @@ pub fn bite(wound: Winding) -> List<Piece> {
   links = wound.board.links
   var pieces = List<Piece>(), start = 0
   for joint in 1..wound.joints.size {
+    invariant start < joint and (start == 0 or wound.joints[start].row == 0)
+    invariant every i in start + 1..joint { wound.joints[i].row != 0 }
     invariant stays_on_one_side(wound, start, joint - 1)
 
     if wound.joints[joint].is_on_bite_line() {

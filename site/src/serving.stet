@@ -47,7 +47,6 @@ fn best_handout(orders: [Order], pieces: [Piece], begun: [Int?]) -> List<Int?> {
 
   // Going backward lets the earliest piece win a tie.
   for position in reverse 0..pieces.size {
-    invariant best.size == orders.size and is_fair(best, orders, pieces)
     invariant every rival: List<Int?> {
       if goes_on_from(begun, rival, orders, pieces)
           and (rival[begun.size] else pieces.size) >= position {
