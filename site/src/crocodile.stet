@@ -3,11 +3,12 @@
 import ./layout
 import ./round { Phase }
 
+// Poking him is only a short cut for the Bite button, so the keyboard skips him.
 pub view Crocodile(phase: Phase, on.poke) {
   <g
     class="crocodile {phase.name}"
     transform="translate(862 {layout.bite_line})"
-    aria-hidden="true"
+    role="presentation"
     on.pointerdown={event.stop_propagation()}
     on.click={on.poke()}
   >
