@@ -2,6 +2,8 @@ import test_tabs { BrowserTab, css, open_blank_tab, open_tab, role, wait }
 import ./encore
 import ./playing { bite_and_wait, drawn_links, heading, labels, press_pegs, remark, wound_count }
 import ./samples { at }
+import ./sketch
+import ./words
 
 with test_tabs
 
@@ -155,6 +157,35 @@ test "an encore can be won, and then the programme offers the next" {
   tab.click("Programme")
   tab.click("Encore 2")
   expect heading(tab) == "Encore 2: {encore.invent(2).title}"
+}
+
+// encore.tests runs as native code, so this is what fixes an encore as a browser makes it up.
+test "a shared link opens the same encore, whatever the player has won" {
+  tab = open_blank_tab()
+  tab.store(:local, "progress", each("\{}", `{"solved":["Level 1","Encore 999999"]}`))
+  tab.visit("/?encore=999999")
+  expect heading(tab) == "Encore 999999: The Knotty Muddle"
+  expect drawn_links(tab, ".string") == "hhhbpppbppbhhbbbp"
+  expect tab.texts(css(".customer")) == ["The Devil", "The Constable", "Judy", "Toby the Dog"]
+  expect tab.texts(css(".wish"))
+    == ["7 with exactly 1 herb", "2 of any kind", "3 of any kind", "5 with exactly 3 herb"]
+
+  board = """
+     . . . 6 5 . o
+    . o o . . . . .
+     o o . 4 . 9 .
+    ---------------
+     2 . 3 . 8 7 .
+    1 @ . . . . o o
+     . . o . . . .
+    """
+  solution = sketch.read(board, "p".repeat(17)) else panic("the sample isn't a board")
+  expect labels(tab, ".peg") == solution.board.pegs.map(words.peg_name)
+  expect labels(tab, ".peg.hook") == ["Peg 2 below the line, hole 2"]
+  press_pegs(tab, solution.wound_pegs())
+  bite_and_wait(tab)
+  tab.click("Next level")
+  expect heading(tab) == "Encore 1: The Royal Matinee"
 }
 
 test "nothing that's pressed at random breaks the page" {
