@@ -1,5 +1,8 @@
 // Makes up levels for after the programme. It winds a string at random, and then writes the orders
 // to suit the pieces. A number always gives the same level, so an encore can be shared by its link.
+//
+// For that reason, it only draws by below, float, sample and shuffle. Stet promises that those give
+// the same results from one release to the next, and doesn't say so of between, chance or choice.
 import random { Rng }
 import ./bite { bite }
 import ./board { Board, Flavor }
@@ -34,7 +37,7 @@ pub fn invent(number: Int) -> Level {
 
 // Most drafts come to nothing, because the string gets stuck or comes out too short.
 fn draft(edit rng: Rng) -> Level? {
-  route = try wander(edit rng, try scatter_pegs(edit rng), rng.between(4, 6))
+  route = try wander(edit rng, try scatter_pegs(edit rng), 4 + rng.below(3))
   link_count = route.laid_count() + rng.below(2)
   if not (shortest_string <= link_count <= longest_string) { return none }
 
@@ -42,7 +45,7 @@ fn draft(edit rng: Rng) -> Level? {
   var wound = Winding(try Board.of(route.board.pegs, route.board.hook, links))
   for peg in route.wound_pegs()[1..] { wound = try wound.wound_to(peg) }
 
-  title = "The {try rng.choice(adjectives)} {try rng.choice(occasions)}"
+  title = "The {try pick(edit rng, adjectives)} {try pick(edit rng, occasions)}"
   Level.of(title, patter, orders_for(edit rng, wound), wound)
 }
 
@@ -60,7 +63,7 @@ fn scatter_pegs(edit rng: Rng) -> Board? {
 fn wander(edit rng: Rng, board: Board, piece_count: Int) -> Winding? {
   var wound = Winding(board)
   while bite(wound).size < piece_count {
-    wound = try rng.choice(wound.extensions().filter(has_no_long_piece))
+    wound = try pick(edit rng, wound.extensions().filter(has_no_long_piece))
   }
 
   wound
@@ -74,7 +77,7 @@ fn has_no_long_piece(wound: Winding) -> Bool {
 fn mixed_links(edit rng: Rng, count: Int) -> List<Flavor> {
   flavors = rng.sample(Flavor.all, 3)
   var links = List<Flavor>()
-  while links.size < count { links.grow_by(rng.between(1, 3), flavors[rng.below(3)]) }
+  while links.size < count { links.grow_by(1 + rng.below(3), flavors[rng.below(3)]) }
   links[..count]
 }
 
@@ -94,8 +97,13 @@ fn orders_for(edit rng: Rng, wound: Winding) -> List<Order> {
 
 fn wish_for(edit rng: Rng, piece: [Flavor], string: [Flavor]) -> Wish {
   if piece.all(link => link == piece[0]) { return :only(piece[0]) }
-  if rng.chance(0.3) { return :anything }
+  if rng.float() < 0.3 { return :anything }
   flavor = string[rng.below(string.size)]
   count = piece.count(link => link == flavor)
   if count == 0 { :without(flavor) } else { :exactly(count, flavor) }
+}
+
+fn pick<T: Copy>(edit rng: Rng, choices: [T]) -> T? {
+  if choices.is_empty() { return none }
+  choices[rng.below(choices.size)]
 }
