@@ -14,10 +14,17 @@ pub type Board {
   pub readonly links: List<Flavor>,
 }
   claim @pegs.has(@hook) and @links.size > 0
+  claim every peg in @pegs { peg.is_hole() }
   // The string only turns at pegs, so it can't touch the bite line without crossing it.
   claim every peg in @pegs { peg.row != 0 }
 
 pub fn Board.of(pegs: [Spot], hook: Spot, links: [Flavor]) -> Board? {
+  claim (result is not none)
+    == (links.size > 0 and pegs.has(hook) and every peg in pegs { peg.is_hole() and peg.row != 0 })
+  claim if result is some(made) {
+    made.pegs == pegs and made.hook == hook and made.links == links
+  }
+
   if links.is_empty() or not pegs.has(hook) { return none }
   if pegs.any(peg => peg.is_on_bite_line() or not peg.is_hole()) { return none }
   Board { pegs, hook, links }
@@ -31,6 +38,7 @@ pub fn Board.strand(self, from: Spot, heading: Heading) -> List<Spot>? {
       and joints[0] == from
       and @pegs.has(joints[joints.size - 1])
       and (every i in 1..joints.size { joints[i] == joints[i - 1].step(heading) })
+      and (every i in 1..joints.size { joints[i].is_hole() })
       and (every i in 1..joints.size - 1 { not @pegs.has(joints[i]) })
   }
 

@@ -11,6 +11,8 @@ pub type Winding { pub readonly board: Board, pub readonly joints: List<Spot> }
   // The string runs from the hook to a peg, and uses no more sausages than there are.
   claim 1 <= @joints.size <= @board.links.size + 1
   claim @joints[0] == @board.hook and @board.pegs.has(@joints[@joints.size - 1])
+  // Every joint lies over a hole, so the string never leaves the board.
+  claim every joint in @joints { joint.is_hole() }
   // No sausage is stretched or squashed.
   claim every i in 1..@joints.size { are_one_sausage_apart(@joints[i - 1], @joints[i]) }
   // The string bends only at pegs.
