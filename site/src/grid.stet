@@ -31,6 +31,9 @@ pub fn Spot.step(self, heading: Heading) -> Spot {
 
 // The heading that leads straight to another hole, if one does.
 pub fn Spot.heading_to(self, other: Spot) -> Heading? {
+  claim every heading: Heading { (result == heading) == leads_to(self, heading, other) }
+  claim (result is not none) == are_in_line(self, other)
+
   (across, down) = (other.column - @column, other.row - @row)
   if across == 0 { return none }
   if down == 0 {
@@ -69,4 +72,33 @@ pub spec fn are_one_sausage_apart(a: Spot, b: Spot) -> Bool {
 
 pub spec fn is_midway(a: Spot, middle: Spot, b: Spot) -> Bool {
   a.column + b.column == 2 * middle.column and a.row + b.row == 2 * middle.row
+}
+
+// Whether two holes share a row or a diagonal.
+pub spec fn are_in_line(a: Spot, b: Spot) -> Bool {
+  a != b and (a.row == b.row or (a.column - b.column).abs() == (a.row - b.row).abs())
+}
+
+// How many sausages it takes to join two holes that are in line.
+pub spec fn sausages_apart(a: Spot, b: Spot) -> Int {
+  if a.row == b.row { (a.column - b.column).abs() / 2 } else { (a.row - b.row).abs() }
+}
+
+// Whether a straight line from one hole along a heading comes to another.
+pub spec fn leads_to(from: Spot, heading: Heading, to: Spot) -> Bool {
+  (across, down) = (to.column - from.column, to.row - from.row)
+  match heading {
+    :left => across < 0 and down == 0
+    :right => across > 0 and down == 0
+    :up_left => across < 0 and down == across
+    :down_right => across > 0 and down == across
+    :down_left => across < 0 and down == -across
+    :up_right => across > 0 and down == -across
+  }
+}
+
+pub spec fn is_between(a: Spot, middle: Spot, b: Spot) -> Bool {
+  any heading: Heading {
+    leads_to(a, heading, middle) and leads_to(middle, heading, b)
+  }
 }
