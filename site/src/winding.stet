@@ -1,9 +1,11 @@
 // A string of sausages, as far as it has been wound round a board's pegs.
 import ./board { Board }
-import ./grid { Heading, Spot, are_one_sausage_apart, is_midway }
+import ./grid {
+  Heading, Spot, are_in_line, are_one_sausage_apart, is_between, is_midway, sausages_apart,
+}
 
 // Why the string can't be pulled to a peg.
-pub type Snag = already_wound | not_in_line | peg_in_the_way | too_short(needed: Int)
+pub type Snag = no_peg_there | already_wound | not_in_line | peg_in_the_way | too_short(needed: Int)
 
 // Sausage i lies between joints i and i + 1. Those that have no joints yet hang in a coil on the
 // last peg, which is called the tip.
@@ -37,13 +39,58 @@ pub fn Winding.coiled_count(self) -> Int { @board.links.size - @laid_count() }
 // The pegs that the string goes round, from the hook to the tip.
 pub fn Winding.wound_pegs(self) -> List<Spot> { @joints.filter(joint => @board.pegs.has(joint)) }
 
+// The string may go to any free peg that's in line with the tip, if no other peg is in the way and
+// the coil is long enough.
+pub spec fn is_lawful_pull(wound: Winding, peg: Spot) -> Bool {
+  wound.board.pegs.has(peg)
+    and not wound.joints.has(peg)
+    and are_in_line(wound.tip(), peg)
+    and not is_blocked(wound, peg)
+    and sausages_apart(wound.tip(), peg) <= wound.board.links.size - (wound.joints.size - 1)
+}
+
+spec fn is_blocked(wound: Winding, peg: Spot) -> Bool {
+  any other in wound.board.pegs { is_between(wound.tip(), other, peg) }
+}
+
+pub spec fn is_true_snag(snag: Snag, wound: Winding, peg: Spot) -> Bool {
+  match snag {
+    :no_peg_there => not wound.board.pegs.has(peg)
+    :already_wound => wound.board.pegs.has(peg) and wound.joints.has(peg)
+    :not_in_line => peg != wound.tip() and not are_in_line(wound.tip(), peg)
+    :peg_in_the_way => is_blocked(wound, peg)
+    // The string is only called too short if a longer one would do.
+    :too_short(needed) => wound.board.pegs.has(peg)
+      and not wound.joints.has(peg)
+      and are_in_line(wound.tip(), peg)
+      and not is_blocked(wound, peg)
+      and needed == sausages_apart(wound.tip(), peg)
+      and needed > wound.coiled_count()
+  }
+}
+
+// Whether `longer` is this winding with one more straight strand, which ends at the peg.
+pub spec fn goes_on_to(wound: Winding, peg: Spot, longer: Winding) -> Bool {
+  longer.board == wound.board
+    and longer.tip() == peg
+    and longer.joints.size == wound.joints.size + sausages_apart(wound.tip(), peg)
+    and longer.joints[..wound.joints.size] == wound.joints
+}
+
 // Pulls the string straight from the tip to a peg.
 pub fn Winding.wind_to(edit self, peg: Spot) {
+  claim never panics
+  claim terminates
+  claim succeeds == is_lawful_pull(old self, peg)
+  claim if fails snag { is_true_snag(snag, old self, peg) }
+  claim if succeeds { goes_on_to(old self, peg, self) }
+
   claim identical(@board, old @board)
   claim if fails { identical(self, old self) }
   claim if succeeds { @tip() == peg and @joints.size > old @joints.size }
   claim @joints[..old @joints.size] == old @joints
 
+  if not @board.pegs.has(peg) { fail Snag.no_peg_there }
   if @joints.has(peg) { fail Snag.already_wound }
   heading = @tip().heading_to(peg) else fail Snag.not_in_line
   strand = @board.strand(@tip(), heading) else fail Snag.not_in_line
@@ -55,6 +102,9 @@ pub fn Winding.wind_to(edit self, peg: Spot) {
 
 // The winding that pulling the string to a peg would give, if it can go there.
 pub fn Winding.wound_to(self, peg: Spot) -> Winding? {
+  claim (result is not none) == is_lawful_pull(self, peg)
+  claim if result is some(made) { goes_on_to(self, peg, made) }
+
   var longer = copy self
   longer.wind_to(peg) catch _ { return none }
   longer

@@ -20,6 +20,14 @@ test "each pull that can't be made says why" {
   expect wound.wind_to(at(8, 2)) fails Snag.too_short(2)
 }
 
+test "a pull to an empty hole doesn't blame a peg" {
+  var wound = crowded("pppppppp")
+  expect wound.wind_to(at(2, 2)) fails Snag.no_peg_there
+  wound.wind_to(at(4, 2))
+  expect wound.wind_to(at(2, 2)) fails Snag.no_peg_there
+  expect wound.wind_to(at(5, 3)) fails Snag.no_peg_there
+}
+
 test "the last sausage can be wound" {
   var wound = crowded("pp")
   wound.wind_to(at(4, 2))

@@ -52,6 +52,7 @@ fn verdict(tally: Tally, was_hinted: Bool) -> Text {
 
 fn excuse(snag: Snag, coiled_count: Int) -> Text {
   match snag {
+    :no_peg_there => "There's no peg there."
     :already_wound => "The string is already round that peg."
     :not_in_line => "The string only runs straight along the holes. Try a ringed peg."
     :peg_in_the_way => "There's another peg in the way."
