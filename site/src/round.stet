@@ -1,9 +1,9 @@
 // One go at a level.
-import ./grid { Heading, Spot }
+import ./grid { Heading, Spot, leads_to }
 import ./level { Level }
 import ./solver { Hint }
 import ./tally { Tally }
-import ./winding { Snag, Winding }
+import ./winding { Snag, Winding, goes_on_to, is_lawful_pull, is_true_snag }
 
 // A bite goes through these in order.
 pub type Phase = winding | lunging | snapped | counted
@@ -27,6 +27,21 @@ pub fn Round.new(take level: Level) -> Round { Round { wound: level.start(), lev
 pub fn Round.choose(edit self, peg: Spot) {
   // Once the crocodile has started, the string stays as it is.
   claim if old @phase != :winding { identical(self, old self) }
+  claim if old @phase == :winding {
+    was = old @wound
+    if is_lawful_pull(was, peg) {
+      goes_on_to(was, peg, @wound) and @remark == :patter
+    } else if was.board.pegs.has(peg) and was.joints.has(peg) {
+      @wound.tip() == peg
+        and @wound.joints == was.joints[..@wound.joints.size]
+        and @remark == :patter
+    } else {
+      identical(@wound, was)
+        and if was.board.pegs.has(peg) {
+          @remark is :snagged(snag) and is_true_snag(snag, was, peg)
+        }
+    }
+  }
 
   if @phase != :winding { return }
   @remark = :patter
@@ -37,11 +52,23 @@ pub fn Round.choose(edit self, peg: Spot) {
 // A drag passes over pegs that the player doesn't mean, so it only goes one peg forward or one peg
 // back, and never complains.
 pub fn Round.drag_over(edit self, peg: Spot) {
+  claim if old @phase == :winding and is_lawful_pull(old @wound, peg) {
+    goes_on_to(old @wound, peg, @wound)
+  }
+
   if @wound.previous_peg() == peg or @wound.wound_to(peg) is not none { @choose(peg) }
 }
 
 // Pulling back the way that the string came unwinds it.
 pub fn Round.pull(edit self, heading: Heading) {
+  claim every peg in old @wound.board.pegs {
+    if old @phase == :winding
+        and is_lawful_pull(old @wound, peg)
+        and leads_to(old @wound.tip(), heading, peg) {
+      goes_on_to(old @wound, peg, @wound)
+    }
+  }
+
   if @phase != :winding { return }
   match @wound.peg_toward(heading) {
     none => @remark = :no_peg_that_way

@@ -1,7 +1,8 @@
 // A string of sausages, as far as it has been wound round a board's pegs.
 import ./board { Board }
 import ./grid {
-  Heading, Spot, are_in_line, are_one_sausage_apart, is_between, is_midway, sausages_apart,
+  Heading, Spot, are_in_line, are_one_sausage_apart, is_between, is_midway, leads_to,
+  sausages_apart,
 }
 
 // Why the string can't be pulled to a peg.
@@ -112,11 +113,26 @@ pub fn Winding.wound_to(self, peg: Spot) -> Winding? {
 
 // The next peg from the tip along a heading, whether or not the string can go there.
 pub fn Winding.peg_toward(self, heading: Heading) -> Spot? {
+  claim (result is not none) == any peg in @board.pegs { leads_to(@tip(), heading, peg) }
+  claim every peg in @board.pegs {
+    (result == peg) == (leads_to(@tip(), heading, peg) and not is_blocked(self, peg))
+  }
+
   (try @board.strand(@tip(), heading)).last()
 }
 
 // Every winding that goes one peg further.
 pub fn Winding.extensions(self) -> List<Winding> {
+  claim every longer in result {
+    is_lawful_pull(self, longer.tip()) and goes_on_to(self, longer.tip(), longer)
+  }
+
+  claim every peg in @board.pegs {
+    if is_lawful_pull(self, peg) {
+      any longer in result { longer.tip() == peg }
+    }
+  }
+
   Heading.all.filter_map(heading => @wound_to(try @peg_toward(heading)))
 }
 
@@ -137,5 +153,13 @@ pub fn Winding.unwind_to(edit self, peg: Spot) {
 
 // The peg before the tip, which is none while the whole string is on the hook.
 pub fn Winding.previous_peg(self) -> Spot? {
+  claim (result is none) == (@joints.size == 1)
+  claim if result is some(peg) {
+    @board.pegs.has(peg) and any i in 0..@joints.size - 1 {
+      @joints[i] == peg
+        and every later in i + 1..@joints.size - 1 { not @board.pegs.has(@joints[later]) }
+    }
+  }
+
   @joints[..@joints.size - 1].last_where(joint => @board.pegs.has(joint))
 }
