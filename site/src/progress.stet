@@ -16,6 +16,13 @@ pub fn Progress.record_win(edit self, bill: Bill, was_hinted: Bool) {
   claim every label in old @solved { @solved.has(label) }
   claim every label in old @starred { @starred.has(label) }
 
+  // No other level gains a win or a star.
+  claim every other: Bill {
+    if other != bill {
+      @has_solved(other) == old @has_solved(other) and @has_star(other) == old @has_star(other)
+    }
+  }
+
   @solved.add(bill.label())
   if not was_hinted { @starred.add(bill.label()) }
 }

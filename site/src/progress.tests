@@ -1,0 +1,19 @@
+// Players' browsers hold this text, so rewording a bill's label would lose them their wins.
+test "a save from the first version still means the same levels" {
+  saved = json.decode<Progress>(`{"solved":["Level 2","Encore 31"],"starred":["Encore 31"]}`)
+  expect saved.has_solved(:level(2)) and not saved.has_star(:level(2))
+  expect saved.has_solved(:encore(31)) and saved.has_star(:encore(31))
+  expect not saved.has_solved(:encore(2)) and not saved.has_solved(:encore(3))
+}
+
+test "the game picks up at the first gap, and then goes on to the encores" {
+  var progress = Progress {}
+  for number in reverse 1..=18 {
+    if number != 11 { progress.record_win(:level(number), true) }
+  }
+
+  progress.record_win(:encore(1), false)
+  expect progress.first_unsolved(:level(1)) == :level(11)
+  progress.record_win(:level(11), true)
+  expect progress.first_unsolved(:level(1)) == :encore(2)
+}
