@@ -5,8 +5,13 @@ import ./controls
 import ./game
 import ./help { Help }
 import ./playbill { Playbill }
+import ./round { Round }
 import ./show { Show }
+import ./solver
 import ./sounds
+
+// Nothing on the page can get a hint without its being counted.
+claim never uses solver.hint except [Round.ask_for_hint]
 
 view Page() {
   var listener = shortcuts.Listener()

@@ -8,6 +8,7 @@ import ./words
 with test_tabs
 
 fn wind_first_level(tab: BrowserTab) { press_pegs(tab, [at(8, -2), at(12, 2)]) }
+fn wind_second_level(tab: BrowserTab) { press_pegs(tab, [at(5, -1), at(7, -1), at(10, 2)]) }
 
 fn solved_levels(tab: BrowserTab) -> List<Text> {
   tab.click("Programme")
@@ -98,7 +99,7 @@ test "leaving in the middle of a bite keeps the win, and spares the next level" 
 test "two tabs that bite at the same time both keep their wins" {
   (first, second) = (open_tab("/?level=1"), open_tab("/?level=2"))
   wind_first_level(first)
-  press_pegs(second, [at(5, -1), at(7, -1), at(10, 2)])
+  wind_second_level(second)
   first.click("Bite!")
   bite_and_wait(second)
   expect solved_levels(first) == ["1 First Bite", "2 The Sidestep"]
@@ -144,6 +145,24 @@ test "a hint forfeits the star even after starting over, but it can be won on an
   bite_and_wait(tab)
   tab.click("Programme")
   expect tab.name_of(css(".award")) == "Solved without a hint"
+}
+
+test "a hint stays counted after a miss, and after choosing the same level again" {
+  tab = open_tab("/")
+  tab.click("Hint")
+  bite_and_wait(tab)
+  tab.click("Tie them up and try again")
+  tab.click("Programme")
+  tab.click("1 First Bite")
+  wind_first_level(tab)
+  bite_and_wait(tab)
+  expect tab.stored(:local, "progress") == `{"solved":["Level 1"],"starred":[]}`
+
+  // The next level is a new round.
+  tab.click("Next level")
+  wind_second_level(tab)
+  bite_and_wait(tab)
+  expect tab.stored(:local, "progress") == `{"solved":["Level 1","Level 2"],"starred":["Level 2"]}`
 }
 
 test "an encore can be won, and then the programme offers the next" {

@@ -19,12 +19,26 @@ pub type Round {
   pub readonly was_hinted: Bool = false,
 }
   claim @wound.board == @level.known_winding.board
+  // No hint is on show without being counted.
+  claim if @remark is :hinted(_) { @was_hinted }
 
-pub fn Round.new(take level: Level) -> Round { Round { wound: level.start(), level } }
+pub fn Round.new(take level: Level) -> Round {
+  claim result.phase == :winding and result.wound.joints.size == 1 and not result.was_hinted
+
+  Round { wound: level.start(), level }
+}
+
+// Every move but asking for a hint claims this. So a hint stays counted for the rest of the round,
+// and nothing else counts as one.
+spec fn keeps_level_and_hint(before: Round, after: Round) -> Bool {
+  identical(after.level, before.level) and after.was_hinted == before.was_hinted
+}
 
 // Pulls the string to a free peg, or takes it back to one that it's already round. Every move comes
 // through here.
 pub fn Round.choose(edit self, peg: Spot) {
+  claim keeps_level_and_hint(old self, self)
+
   // Once the crocodile has started, the string stays as it is.
   claim if old @phase != :winding { identical(self, old self) }
   claim if old @phase == :winding {
@@ -52,6 +66,7 @@ pub fn Round.choose(edit self, peg: Spot) {
 // A drag passes over pegs that the player doesn't mean, so it only goes one peg forward or one peg
 // back, and never complains.
 pub fn Round.drag_over(edit self, peg: Spot) {
+  claim keeps_level_and_hint(old self, self)
   claim if old @phase == :winding and is_lawful_pull(old @wound, peg) {
     goes_on_to(old @wound, peg, @wound)
   }
@@ -61,6 +76,7 @@ pub fn Round.drag_over(edit self, peg: Spot) {
 
 // Pulling back the way that the string came unwinds it.
 pub fn Round.pull(edit self, heading: Heading) {
+  claim keeps_level_and_hint(old self, self)
   claim every peg in old @wound.board.pegs {
     if old @phase == :winding
         and is_lawful_pull(old @wound, peg)
@@ -80,11 +96,25 @@ pub fn Round.pull(edit self, heading: Heading) {
 
 pub fn Round.can_unwind(self) -> Bool { @phase == :winding and @wound.laid_count() > 0 }
 
-pub fn Round.step_back(edit self) { @choose(@wound.previous_peg() else return) }
+pub fn Round.step_back(edit self) {
+  claim keeps_level_and_hint(old self, self)
+  claim if old @can_unwind() { @wound.tip() == old @wound.previous_peg() }
 
-pub fn Round.start_over(edit self) { @choose(copy @wound.board.hook) }
+  @choose(@wound.previous_peg() else return)
+}
+
+pub fn Round.start_over(edit self) {
+  claim keeps_level_and_hint(old self, self)
+  claim if old @phase == :winding { @wound.joints.size == 1 }
+
+  @choose(copy @wound.board.hook)
+}
 
 pub fn Round.ask_for_hint(edit self) {
+  claim @was_hinted == (old @was_hinted or old @phase == :winding)
+  claim if old @phase == :winding { @remark is :hinted(_) }
+  claim identical(self, Round { ..old self, remark: @remark, was_hinted: @was_hinted })
+
   if @phase != :winding { return }
   @remark = :hinted(solver.hint(@level, @wound))
   @was_hinted = true
@@ -100,6 +130,7 @@ pub fn Round.hinted_peg(self) -> Spot? {
 
 // After the count, this ties the pieces together again, and hangs them as they were.
 pub fn Round.next_phase(edit self) {
+  claim keeps_level_and_hint(old self, self)
   claim identical(@wound, old @wound)
 
   @remark = :patter
