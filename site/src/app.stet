@@ -13,6 +13,13 @@ import ./sounds
 // Nothing on the page can get a hint without its being counted.
 claim never uses solver.hint except [Round.ask_for_hint]
 
+// A fresh round would forget a hint, so one only begins as the page opens or its address changes.
+claim never uses Round.new except [game.opening_round, game.follow_address]
+
+// A win is only saved at a bite, which save_win requires to be exact.
+claim never uses game.save_win except [game.take_bite]
+claim never uses Storage.set except [game.save_win, sounds.toggle]
+
 view Page() {
   var listener = shortcuts.Listener()
   var shows_programme = false
@@ -42,7 +49,7 @@ view Page() {
         </button>
       </nav>
     </header>
-    <Show key={game.bill.label()}/>
+    <Show key={game.round.bill.label()}/>
     if @shows_programme { <Playbill on.close={@shows_programme = false}/> }
     if @shows_help { <Help on.close={@shows_help = false}/> }
     <tooltips.Tooltips/>

@@ -4,7 +4,7 @@ import storage
 import ./controls { Control }
 import ./programme { Bill }
 import ./progress { Progress }
-import ./round { Round }
+import ./round { Round, is_won }
 import ./sounds
 
 live saved = storage.slot("progress", Progress {})
@@ -16,22 +16,22 @@ var opening_bill = @progress.first_unsolved(:level(1))
 live wanted_bill =
   programme.read_bill(router.query("level"), router.query("encore")) else @opening_bill
 
-pub var bill = @wanted_bill
-pub var round = Round(@bill.level_to_play())
+pub var round = opening_round()
 pub live tally = @round.tally()
+
+fn opening_round() -> Round { Round(@wanted_bill) }
 
 task follow_address {
   restart on @wanted_bill
 
-  if @bill == @wanted_bill { return }
+  if @round.bill == @wanted_bill { return }
   take_bite.stop()
-  @bill = @wanted_bill
-  @round = Round(@bill.level_to_play())
+  @round = Round(@wanted_bill)
 }
 
 // An encore is shared by its link, so one that the game picks up by itself needs its address.
 task name_opening_encore {
-  if @bill is :encore(_) { router.replace(@bill.address()) }
+  if @round.bill is :encore(_) { router.replace(@round.bill.address()) }
 }
 
 pub fn run(control: Control) {
@@ -56,7 +56,7 @@ action take_bite() {
 
   // A win is saved at once, in case the player leaves before the count.
   is_win = @round.level.is_solved_by(@round.wound)
-  if is_win { save_win(@bill, @round.was_hinted) }
+  if is_win { save_win(@round) }
 
   @round.next_phase()
   sounds.growl()
@@ -68,4 +68,8 @@ action take_bite() {
   if is_win { sounds.fanfare() } else { sounds.groan() }
 }
 
-fn save_win(won: Bill, was_hinted: Bool) { @saved.change(it => it.record_win(won, was_hinted)) }
+fn save_win(won: Round) {
+  proved require is_won(won)
+
+  @saved.change(it => it.record_win(won))
+}

@@ -38,7 +38,7 @@ view Entry(bill: Bill, children: view(), on.choose) {
   <a
     class="entry"
     href={bill.address()}
-    aria-current={if bill == game.bill { "page" }}
+    aria-current={if bill == game.round.bill { "page" }}
     on.click={on.choose()}
   >
     <span>children()</span>

@@ -1,6 +1,7 @@
 // Which levels the player has solved. This is saved in the browser.
 import json { Json }
 import ./programme { Bill }
+import ./round { Round, is_won }
 
 // A star is for solving a level without a hint.
 pub data Progress { solved: Set<Text> = Set(), starred: Set<Text> = Set() }
@@ -9,8 +10,10 @@ pub Progress is Json
 pub fn Progress.has_solved(self, bill: Bill) -> Bool { @solved.has(bill.label()) }
 pub fn Progress.has_star(self, bill: Bill) -> Bool { @starred.has(bill.label()) }
 
-pub fn Progress.record_win(edit self, bill: Bill, was_hinted: Bool) {
-  claim @has_solved(bill) and @has_star(bill) == (not was_hinted or old @has_star(bill))
+pub fn Progress.record_win(edit self, won: Round) {
+  proved require is_won(won)
+  claim @has_solved(won.bill)
+  claim @has_star(won.bill) == (not won.was_hinted or old @has_star(won.bill))
 
   // Playing again never costs anything that was won before.
   claim every label in old @solved { @solved.has(label) }
@@ -18,13 +21,13 @@ pub fn Progress.record_win(edit self, bill: Bill, was_hinted: Bool) {
 
   // No other level gains a win or a star.
   claim every other: Bill {
-    if other != bill {
+    if other != won.bill {
       @has_solved(other) == old @has_solved(other) and @has_star(other) == old @has_star(other)
     }
   }
 
-  @solved.add(bill.label())
-  if not was_hinted { @starred.add(bill.label()) }
+  @solved.add(won.bill.label())
+  if not won.was_hinted { @starred.add(won.bill.label()) }
 }
 
 pub fn Progress.first_unsolved(self, from: Bill) -> Bill {

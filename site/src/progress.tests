@@ -9,11 +9,11 @@ test "a save from the first version still means the same levels" {
 test "the game picks up at the first gap, and then goes on to the encores" {
   var progress = Progress {}
   for number in reverse 1..=18 {
-    if number != 11 { progress.record_win(:level(number), true) }
+    if number != 11 { progress.solved.add("Level {number}") }
   }
 
-  progress.record_win(:encore(1), false)
+  progress.solved.add("Encore 1")
   expect progress.first_unsolved(:level(1)) == :level(11)
-  progress.record_win(:level(11), true)
+  progress.solved.add("Level 11")
   expect progress.first_unsolved(:level(1)) == :encore(2)
 }

@@ -1,6 +1,9 @@
 // One go at a level.
+import ./bite { bite }
 import ./grid { Heading, Spot, leads_to }
 import ./level { Level }
+import ./programme { Bill }
+import ./serving { is_exact }
 import ./solver { Hint }
 import ./tally { Tally }
 import ./winding { Snag, Winding, goes_on_to, is_lawful_pull, is_true_snag }
@@ -12,26 +15,31 @@ pub type Phase = winding | lunging | snapped | counted
 pub type Remark = patter | snagged(Snag) | no_peg_that_way | hinted(Hint)
 
 pub type Round {
+  pub readonly bill: Bill,
   pub readonly level: Level,
   pub readonly wound: Winding,
   pub readonly phase: Phase = :winding,
   pub readonly remark: Remark = :patter,
   pub readonly was_hinted: Bool = false,
 }
+  // A win is saved under the bill, so that has to name the level that's being played.
+  claim @level == @bill.level_to_play()
   claim @wound.board == @level.known_winding.board
   // No hint is on show without being counted.
   claim if @remark is :hinted(_) { @was_hinted }
 
-pub fn Round.new(take level: Level) -> Round {
+pub fn Round.new(bill: Bill) -> Round {
+  claim result.bill == bill
   claim result.phase == :winding and result.wound.joints.size == 1 and not result.was_hinted
 
-  Round { wound: level.start(), level }
+  level = bill.level_to_play()
+  Round { bill, wound: level.start(), level }
 }
 
 // Every move but asking for a hint claims this. So a hint stays counted for the rest of the round,
 // and nothing else counts as one.
 spec fn keeps_level_and_hint(before: Round, after: Round) -> Bool {
-  identical(after.level, before.level) and after.was_hinted == before.was_hinted
+  after.bill == before.bill and after.was_hinted == before.was_hinted
 }
 
 // Pulls the string to a free peg, or takes it back to one that it's already round. Every move comes
@@ -141,6 +149,8 @@ pub fn Round.next_phase(edit self) {
     :counted => :winding
   }
 }
+
+pub spec fn is_won(round: Round) -> Bool { is_exact(round.level.orders, bite(round.wound)) }
 
 // The result is kept from the audience until the pieces are counted.
 pub fn Round.tally(self) -> Tally? {

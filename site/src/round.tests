@@ -1,4 +1,4 @@
-import ./programme { LevelNumber, scripts }
+import ./programme { LevelNumber }
 
 type Move =
   | choose(peg: u8)
@@ -27,7 +27,7 @@ test "no move disturbs a bite, and the count has every sausage" (
   moves: List<Move>,
 ) {
   set_time_limit(2m)
-  var round = Round(scripts[number - 1].level())
+  var round = Round(:level(number))
   for move in moves {
     before = copy round
     make(edit round, move)

@@ -10,7 +10,7 @@ import ./words
 pub view Show() {
   <main class="show">
     <hgroup>
-      <p>{game.bill.label()}</p>
+      <p>{game.round.bill.label()}</p>
       <h2>{game.round.level.title}</h2>
     </hgroup>
     <Tickets orders={game.round.level.orders} tally={game.tally}/>
@@ -42,7 +42,7 @@ pub view Show() {
 }
 
 view Applause() {
-  <button class="big" autofocus on.click={router.push(game.bill.next().address())}>
+  <button class="big" autofocus on.click={router.push(game.round.bill.next().address())}>
     "Next level" <Icon name={icons.arrow_right}/>
   </button>
   <div class="tools">
