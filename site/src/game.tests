@@ -105,6 +105,46 @@ test "two tabs that bite at the same time both keep their wins" {
   expect solved_levels(first) == ["1 First Bite", "2 The Sidestep"]
 }
 
+const unsaved_notice = "Your changes couldn't be saved on this device."
+
+// Level 3 was won earlier, and level 1 is won now, with no room to save it.
+fn win_with_storage_full() -> BrowserTab {
+  tab = open_blank_tab()
+  tab.store(:local, "progress", `{"solved":["Level 3"],"starred":[]}`)
+  tab.visit("/?level=1")
+  tab.set_storage_full(true)
+  wind_first_level(tab)
+  expect not tab.is_visible(unsaved_notice)
+  bite_and_wait(tab)
+  tab
+}
+
+test "with storage full, a win lasts until a reload, the player is told, and older wins are safe" {
+  tab = win_with_storage_full()
+  expect remark(tab).starts_with("That's the way to do it!") and tab.is_visible(unsaved_notice)
+  expect solved_levels(tab) == ["1 First Bite", "3 The Long Way Round"]
+  tab.reload()
+  expect solved_levels(tab) == ["3 The Long Way Round"]
+}
+
+test "the game goes on while storage stays full" {
+  tab = win_with_storage_full()
+  tab.click("Next level")
+  wind_second_level(tab)
+  bite_and_wait(tab)
+  expect solved_levels(tab) == ["1 First Bite", "2 The Sidestep", "3 The Long Way Round"]
+}
+
+test "once there's room, the next win also saves the one that didn't fit" {
+  tab = win_with_storage_full()
+  tab.set_storage_full(false)
+  tab.click("Next level")
+  wind_second_level(tab)
+  bite_and_wait(tab)
+  expect tab.stored(:local, "progress")
+    == `{"solved":["Level 3","Level 1","Level 2"],"starred":["Level 1","Level 2"]}`
+}
+
 test "a nonsensical address or a damaged save opens the first level" {
   tab = open_blank_tab()
   tab.store(:local, "progress", "sausages")
