@@ -3,11 +3,13 @@ import sha256 { Sha256 }
 import ./grid { Spot }
 import ./level { Script }
 import ./programme { EncoreNumber }
+import ./samples { plain_solutions }
 
 test "an encore has one solution, and fits the stage" (number: EncoreNumber) {
   set_time_limit(2m)
   level = invent(number)
   expect solver.solutions(level, level.start(), 9) == [level.known_winding]
+  expect plain_solutions(level, level.start()) == [level.known_winding]
   expect 4 <= level.orders.size <= 6 and 15 <= level.start().coiled_count() <= 26
   expect Set.of(level.orders.map(order => order.customer)).size == level.orders.size
 }

@@ -1,5 +1,6 @@
-// Boards that several files' tests share.
+// Boards and helpers that several files' tests share.
 import ./grid { Heading, Spot }
+import ./level { Level }
 import ./sketch
 import ./winding { Winding }
 
@@ -28,4 +29,12 @@ pub fn wander(start: Winding, headings: [Heading]) -> Winding {
   }
 
   wound
+}
+
+// Tries every winding there is, with no short cuts. It checks solver.stet, so it mustn't use that.
+pub fn plain_solutions(level: Level, wound: Winding) -> List<Winding> {
+  if level.is_solved_by(wound) { return [wound] }
+  wound.board.pegs
+    .filter_map(peg => wound.wound_to(peg))
+    .flat_map(longer => plain_solutions(level, longer))
 }

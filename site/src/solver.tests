@@ -1,14 +1,18 @@
 import ./grid { Heading }
 import ./orders { Order }
-import ./programme { LevelNumber, scripts }
-import ./samples { at, wander }
+import ./programme { Bill, EncoreNumber, scripts }
+import ./samples { at, plain_solutions, wander }
 
-// Tries every winding there is, with no short cuts.
-fn plain_solutions(level: Level, wound: Winding) -> List<Winding> {
-  if level.is_solved_by(wound) { return [wound] }
-  wound.board.pegs
-    .filter_map(peg => wound.wound_to(peg))
-    .flat_map(longer => plain_solutions(level, longer))
+// With no wishes, there are more solutions to miss.
+fn without_wishes(level: Level) -> Level {
+  orders = level.orders.map(order => Order { ..order, wish: :anything })
+  Level.of("", "", orders, level.known_winding) else panic("the known winding still fits")
+}
+
+fn expect_same_solutions(level: Level) {
+  found = solutions(level, level.start(), 1000)
+  expected = plain_solutions(level, level.start())
+  expect found.size == expected.size and expected.all(solution => found.has(solution))
 }
 
 test "each of the programme's levels has just the one solution" {
@@ -20,16 +24,15 @@ test "each of the programme's levels has just the one solution" {
 
 test "the search finds what trying every winding finds" {
   set_time_limit(2m)
-  for script in scripts[..12] {
-    level = script.level()
-
-    // With no wishes, there are more solutions to miss.
-    orders = level.orders.map(order => Order { ..order, wish: :anything })
-    lax = Level.of("", "", orders, level.known_winding) else panic("the known winding still fits")
-    found = solutions(lax, lax.start(), 1000)
-    expected = plain_solutions(lax, lax.start())
-    expect found.size == expected.size and expected.all(solution => found.has(solution))
+  for script in scripts {
+    expect_same_solutions(script.level())
+    expect_same_solutions(without_wishes(script.level()))
   }
+}
+
+test "the search misses nothing on an encore's board either" (number: EncoreNumber) {
+  set_time_limit(2m)
+  expect_same_solutions(without_wishes(Bill.encore(number).level_to_play()))
 }
 
 test "a hint keeps the part of a winding that's right" {
@@ -40,9 +43,46 @@ test "a hint keeps the part of a winding that's right" {
   expect hint(level, level.known_winding) == :bite_now
 }
 
-test "following the hints wins from anywhere" (number: LevelNumber, headings: List<Heading>) {
+fn can_be_finished(level: Level, wound: Winding) -> Bool {
+  not plain_solutions(level, wound).is_empty()
+}
+
+test "a hint never leads to a dead end, or sends the player further back than it must" (
+  bill: Bill,
+  has_wishes: Bool,
+  right_pegs: u8,
+  headings: List<Heading>,
+) {
   set_time_limit(2m)
-  level = scripts[number - 1].level()
+  level = if has_wishes { bill.level_to_play() } else { without_wishes(bill.level_to_play()) }
+
+  // The player starts well, and then strays.
+  var begun = copy level.known_winding
+  route = begun.wound_pegs()
+  begun.unwind_to(route[Int(right_pegs) % route.size])
+  var wound = wander(begun, headings)
+
+  match hint(level, wound) {
+    :bite_now => expect level.is_solved_by(wound)
+    :wind_to(peg) => {
+      wound.wind_to(peg)
+      expect can_be_finished(level, wound)
+    }
+    :unwind_to(peg) => {
+      expect peg != wound.tip()
+      while wound.tip() != peg {
+        expect not can_be_finished(level, wound)
+        wound.unwind_to(wound.previous_peg() else panic("the hint's peg isn't wound"))
+      }
+
+      expect can_be_finished(level, wound)
+    }
+  }
+}
+
+test "following the hints wins from anywhere" (bill: Bill, headings: List<Heading>) {
+  set_time_limit(2m)
+  level = bill.level_to_play()
   var wound = wander(level.start(), headings)
   for _ in 0..level.known_winding.wound_pegs().size {
     match hint(level, wound) {
