@@ -1,7 +1,7 @@
 import ./grid { Heading }
 import ./orders { Order }
 import ./programme { Bill, EncoreNumber, scripts }
-import ./samples { at, plain_solutions, wander }
+import ./samples { at, crowded, plain_solutions, wander }
 
 // With no wishes, there are more solutions to miss.
 fn without_wishes(level: Level) -> Level {
@@ -33,6 +33,27 @@ test "the search finds what trying every winding finds" {
 test "the search misses nothing on an encore's board either" (number: EncoreNumber) {
   set_time_limit(2m)
   expect_same_solutions(without_wishes(Bill.encore(number).level_to_play()))
+}
+
+// A level that's solved by following these headings, with some sausages to spare.
+fn level_from(headings: [Heading], spare_count: Int) -> Level {
+  route = wander(crowded("pppppppppppp"), headings)
+  var wound = crowded("p".repeat(max(route.laid_count() + spare_count, 1)))
+  for peg in route.wound_pegs()[1..] { wound.wind_to(peg) }
+  orders = bite(wound).map(piece => Order { customer: :judy, length: piece.links.size })
+  Level.of("", "", orders, wound) else panic("the orders were written to fit")
+}
+
+test "the search finds a solution whose last piece is the longest, and all wound" {
+  level = level_from([:up_right], 0)
+  expect level.orders.map(order => order.length) == [2, 3]
+  expect solutions(level, level.start(), 1000).has(level.known_winding)
+}
+
+// An encore always ends just past the line, so this tries the other ways that a winding can end.
+test "the search misses nothing on a level made from any winding" (headings: List<Heading>) {
+  set_time_limit(2m)
+  for spare_count in [0, 2] { expect_same_solutions(level_from(headings, spare_count)) }
 }
 
 test "a hint keeps the part of a winding that's right" {
