@@ -37,27 +37,31 @@ pub fn invent(number: Int) -> Level {
 
 // Most drafts come to nothing, because the string gets stuck or comes out too short.
 fn draft(edit rng: Rng) -> Level? {
-  route = try wander(edit rng, try scatter_pegs(edit rng), 4 + rng.below(3))
+  route = try wander(edit rng, scatter_pegs(edit rng), 4 + rng.below(3))
   link_count = route.laid_count() + rng.below(2)
   if not (shortest_string <= link_count <= longest_string) { return none }
 
   links = mixed_links(edit rng, link_count)
-  var wound = Winding(try Board.of(route.board.pegs, route.board.hook, links))
-  for peg in route.wound_pegs()[1..] { wound = try wound.wound_to(peg) }
+  board = Board.of(route.board.pegs, route.board.hook, links) else panic("only the string is new")
+  var wound = Winding(board)
+  for peg in route.wound_pegs()[1..] {
+    wound = wound.wound_to(peg) else panic("the string was cut to fit the route")
+  }
 
   title = "The {try pick(edit rng, adjectives)} {try pick(edit rng, occasions)}"
   Level.of(title, patter, orders_for(edit rng, wound), wound)
+    else panic("the orders were written to fit")
 }
 
 // The string is only a stand-in, until it's known how long it has to be.
-fn scatter_pegs(edit rng: Rng) -> Board? {
+fn scatter_pegs(edit rng: Rng) -> Board {
   pegs = rng.sample(grid.holes().filter(hole => not hole.is_on_bite_line()), peg_count)
-  hook = try pegs[..4].min_by(peg => peg.column)
+  hook = pegs[..4].min_by(peg => peg.column) else panic("there are four to choose from")
   Board.of(
     pegs.sorted_by(peg => (peg.row, peg.column)),
     hook,
     List.filled(longest_string, Flavor.pork),
-  )
+  ) else panic("the pegs were drawn from the holes off the line")
 }
 
 fn wander(edit rng: Rng, board: Board, piece_count: Int) -> Winding? {

@@ -29,7 +29,7 @@ fn nearest_solution(level: Level, wound: Winding) -> Winding {
   var kept = copy wound
   loop {
     if solutions(level, kept, 1).first() is some(solution) { return solution }
-    kept.unwind_to(kept.previous_peg() else return level.known_winding)
+    kept.unwind_to(kept.previous_peg() else panic("the search missed the level's known winding"))
   }
 }
 
