@@ -145,6 +145,18 @@ test "once there's room, the next win also saves the one that didn't fit" {
     == `{"solved":["Level 3","Level 1","Level 2"],"starred":["Level 1","Level 2"]}`
 }
 
+test "once there's room, wins are saved even if another tab has saved meanwhile" {
+  tab = win_with_storage_full()
+  tab.set_storage_full(false)
+  tab.store(:local, "progress", `{"solved":["Level 3","Level 5"],"starred":["Level 5"]}`)
+  tab.click("Next level")
+  wind_second_level(tab)
+  bite_and_wait(tab)
+  expect tab.stored(:local, "progress")
+    == `{"solved":["Level 3","Level 5","Level 1","Level 2"],"starred":["Level 5","Level 1","Level 2"]}`
+  expect not tab.is_visible(unsaved_notice)
+}
+
 test "a nonsensical address or a damaged save opens the first level" {
   tab = open_blank_tab()
   tab.store(:local, "progress", "sausages")
