@@ -1,0 +1,55 @@
+// Checks what the browser has stored against a plain record of the wins that it should have.
+import json
+import random
+import test_tabs { BrowserTab, open_tab }
+import ./playing { bite_and_wait, press_pegs }
+import ./programme
+import ./progress { Progress }
+
+with test_tabs
+
+fn win(tab: BrowserTab, number: Int, takes_hint: Bool) {
+  script = programme.scripts[number - 1]
+  tab.click("Programme")
+  tab.click("{number} {script.title}")
+  if takes_hint { tab.click("Hint") }
+  press_pegs(tab, script.level().known_winding.wound_pegs())
+  bite_and_wait(tab)
+}
+
+fn stored_awards(tab: BrowserTab) -> Set<Text> {
+  saved = json.decode<Progress>(tab.stored(:local, "progress") else "\{}")
+  var awards = Set<Text>()
+  for label in saved.solved { awards.add("{label} solved") }
+  for label in saved.starred { awards.add("{label} starred") }
+  awards
+}
+
+// Each turn wins a new level, so that any win that's lost is missed.
+test "a win that fits saves all that its tab has won, and erases nothing" {
+  set_time_limit(2m)
+  var rng = random.new(each(0..8))
+  tabs = [open_tab("/"), open_tab("/")]
+
+  // Sound would move this long test to a real browser.
+  tabs[0].click("Sound")
+  var expected = Set<Text>(), since_reload: List<List<Text>> = [[], []]
+  for number in 1..=12 {
+    (which, is_full, takes_hint) = (rng.below(2), rng.below(3) == 0, rng.below(3) == 0)
+    tab = tabs[which]
+    if rng.below(6) == 0 {
+      tab.reload()
+      since_reload[which].clear()
+    }
+
+    tab.set_storage_full(is_full)
+    win(tab, number, takes_hint)
+    since_reload[which].push("Level {number} solved")
+    if not takes_hint { since_reload[which].push("Level {number} starred") }
+    if not is_full {
+      for award in since_reload[which] { expected.add(award) }
+    }
+
+    expect stored_awards(tab) == expected
+  }
+}
