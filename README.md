@@ -23,7 +23,7 @@ The brief is in SPEC.md. It leaves these open, and the page decides them so.
 - An order has a length, and may ask for only one flavor, for none of one, or for an exact number of one. A level is won when every order is filled and no piece is left over.
 - A hint counts for the rest of the round, through misses and **Start over**. A new round begins on a reload, or on going to another level, so the star can be won on a later visit.
 - An encore's link always opens the same level. That depends on solver.stet and the rules, as well as on encore.stet.
-- If the browser's storage is full, the page says that it couldn't save, and the game goes on. The win is saved with the next one that fits, and is lost if the page is reloaded first.
+- If the browser's storage is full, the page says once that it couldn't save, and the game goes on. The win is saved with that tab's next one that fits, along with whatever other tabs have saved, and is lost if the page is reloaded first. If another tab has meanwhile saved something that this version can't keep, this one saves no more until it's reloaded.
 
 ## What's proved
 

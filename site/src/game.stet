@@ -3,11 +3,13 @@ import router
 import storage
 import ./controls { Control }
 import ./programme { Bill }
-import ./progress { Progress }
+import ./progress { Progress, read_whole }
 import ./round { Round, is_won }
 import ./sounds
 
-live saved = storage.slot("progress", Progress {})
+const save_key = "progress"
+
+live saved = storage.slot(save_key, Progress {})
 pub live progress = @saved.value
 
 // This is fixed when the page opens, so that a win doesn't whisk its own level away.
@@ -72,4 +74,17 @@ fn save_win(won: Round) {
   proved require is_won(won)
 
   @saved.change(it => it.record_win(won))
+  if @saved.has_failed { save_with_other_tabs_wins() }
+}
+
+// Once a save hasn't fitted, the slot refuses every change that would erase what another tab has
+// saved since. Saving both tabs' wins together gets it going again.
+fn save_with_other_tabs_wins() {
+  var both = match Storage.get(:local, save_key) {
+    none => Progress {}
+    some(text) => read_whole(text) else return
+  }
+
+  both.merge(@progress)
+  @saved.set(both)
 }

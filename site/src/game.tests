@@ -157,6 +157,28 @@ test "once there's room, wins are saved even if another tab has saved meanwhile"
   expect not tab.is_visible(unsaved_notice)
 }
 
+test "a win that didn't fit is saved with the next, after storage is cleared to make room" {
+  tab = win_with_storage_full()
+  tab.set_storage_full(false)
+  tab.store(:local, "progress", none)
+  tab.click("Next level")
+  wind_second_level(tab)
+  bite_and_wait(tab)
+  tab.reload()
+  expect solved_levels(tab) == ["1 First Bite", "2 The Sidestep", "3 The Long Way Round"]
+}
+
+test "a win that didn't fit never replaces a save that this version can't keep whole" {
+  tab = win_with_storage_full()
+  tab.set_storage_full(false)
+  newer = each(`{"solved":["Level 5"],"starred":[],"best_time":9}`, `{"solved":5}`)
+  tab.store(:local, "progress", newer)
+  tab.click("Next level")
+  wind_second_level(tab)
+  bite_and_wait(tab)
+  expect tab.stored(:local, "progress") == newer and tab.is_visible(unsaved_notice)
+}
+
 test "a nonsensical address or a damaged save opens the first level" {
   tab = open_blank_tab()
   tab.store(:local, "progress", "sausages")

@@ -30,6 +30,24 @@ pub fn Progress.record_win(edit self, won: Round) {
   if not won.was_hinted { @starred.add(won.bill.label()) }
 }
 
+// Takes in the wins and stars of another tab.
+pub fn Progress.merge(edit self, other: Progress) {
+  claim every label: Text {
+    @solved.has(label) == (old @solved.has(label) or other.solved.has(label))
+      and @starred.has(label) == (old @starred.has(label) or other.starred.has(label))
+  }
+
+  for label in other.solved { @solved.add(label) }
+  for label in other.starred { @starred.add(label) }
+}
+
+// This is none unless the text can be written back as it is, since another version's save may hold
+// more than this one can keep.
+pub fn read_whole(text: Str) -> Progress? {
+  progress = try json.try_decode<Progress>(text)
+  if json.encode(progress) == text { progress } else { none }
+}
+
 pub fn Progress.first_unsolved(self, from: Bill) -> Bill {
   var bill = from
   for _ in 0..@solved.size {
