@@ -134,3 +134,14 @@ test "a click on the crocodile makes him bite, but a drag that ends on him doesn
   tab.pointer_up()
   expect tab.is_disabled("Bite!")
 }
+
+test "Space after a drag doesn't unwind to the peg that it began on" {
+  tab = open_tab("/")
+  point_at(tab, at(4, 2))
+  tab.pointer_down()
+  point_at(tab, at(8, -2))
+  point_at(tab, at(12, 2))
+  tab.pointer_up()
+  tab.press("space")
+  expect wound_count(tab) == 2
+}
