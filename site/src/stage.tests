@@ -1,4 +1,5 @@
 import test_tabs { BrowserTab, css, open_tab, wait }
+import ./grid { Spot }
 import ./playing { bite_and_wait, drawn_links, point_at, press_pegs, remark, wound_count }
 import ./samples { at }
 
@@ -144,4 +145,47 @@ test "Space after a drag doesn't unwind to the peg that it began on" {
   tab.pointer_up()
   tab.press("space")
   expect wound_count(tab) == 2
+}
+
+type Gesture = clicks | drag | taps | finger_drag
+
+fn wind_by(tab: BrowserTab, gesture: Gesture, pegs: [Spot]) {
+  stage = css("#stage")
+  for i, peg in pegs {
+    point = layout.point_of(peg)
+    is_first = i == 0 or gesture is :clicks | :taps
+    is_last = i == pegs.size - 1 or gesture is :clicks | :taps
+    if gesture is :clicks | :drag {
+      point_at(tab, peg)
+      if is_first { tab.pointer_down() }
+      if is_last { tab.pointer_up() }
+    } else {
+      if is_first {
+        tab.finger_down(stage, point.x, point.y)
+      } else {
+        tab.finger_move(stage, point.x, point.y)
+      }
+
+      if is_last { tab.finger_up() }
+    }
+  }
+}
+
+test "after the pointer has wound the string, Space and Enter leave it alone" {
+  set_time_limit(2m)
+  tab = open_tab("/")
+  press_pegs(tab, [at(8, -2)])
+
+  // Whatever had the focus before could undo the winding, if it kept it.
+  tab.focus(each("Start over", "Peg 2 below the line, hole 3"))
+  wind_by(tab, each(Gesture.all), [at(8, -2), at(12, 2)])
+  for key in ["space", "enter"] {
+    tab.press(key)
+    expect wound_count(tab) == 2
+  }
+
+  // The letters still work, and Space doesn't take back what they do.
+  tab.press("u")
+  tab.press("space")
+  expect wound_count(tab) == 1
 }
