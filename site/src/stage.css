@@ -2,6 +2,7 @@ svg {
   display: block;
   width: 100%;
   background: radial-gradient(circle at 88% 45%, #2f6f86, #173a52 38%, #10283c);
+  outline: none;
   touch-action: none;
   user-select: none;
   -webkit-tap-highlight-color: transparent;

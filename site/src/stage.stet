@@ -1,4 +1,5 @@
 // The picture in the booth, where the string is wound.
+import browser
 import ./bite { bite }
 import ./confetti { Confetti }
 import ./counter { Counter }
@@ -19,6 +20,13 @@ fn point_under(event: PointerEvent) -> Point {
   Point { x: event.x * scale, y: event.y * scale }
 }
 
+// The stage takes the focus at a press. On a peg or a button, it would let Space or Enter undo what
+// the pointer goes on to wind. Scrolling would move the pegs from under the pointer.
+fn take_focus() {
+  stage = document.get_element_by_id("stage") else panic("the stage was just pressed")
+  stage.focus(prevent_scroll: true)
+}
+
 pub view Stage(round: Round, on.choose: Spot, on.drag_over: Spot, on.bite) {
   var hand: Hand? = none
   var pointed_peg: Spot? = none
@@ -29,6 +37,7 @@ pub view Stage(round: Round, on.choose: Spot, on.drag_over: Spot, on.bite) {
 
   fn press(event: PointerEvent) {
     if event.button != 0 or (@hand is some(hand) and hand.pointer != event.id) { return }
+    take_focus()
     @hand = Hand { pointer: event.id, at: point_under(event) }
     @pointed_peg = peg_under(event, if event.touch { layout.tap_reach } else { layout.drag_reach })
     on.choose(@pointed_peg else return)
@@ -56,7 +65,10 @@ pub view Stage(round: Round, on.choose: Spot, on.drag_over: Spot, on.bite) {
     viewBox="0 0 {layout.width} {layout.height}"
     role="group"
     aria-label="The pegboard"
+    tabindex="-1"
     on.pointerdown={press(event)}
+    // Otherwise the browser would go on to give the focus to the peg that was pressed.
+    on.mousedown={event.prevent_default()}
     on.pointermove={move(event)}
     on.pointerup={let_go(event)}
     on.pointercancel={let_go(event)}
