@@ -1,4 +1,4 @@
-import test_tabs { BrowserTab, css, open_tab, wait }
+import test_tabs { BrowserTab, css, open_blank_tab, open_tab, wait }
 import ./grid { Spot }
 import ./playing { bite_and_wait, drawn_links, point_at, press_pegs, remark, wound_count }
 import ./samples { at }
@@ -199,4 +199,26 @@ test "a press on a stage that's partly out of the window doesn't scroll it" {
   tab.pointer_down()
   tab.pointer_up()
   expect wound_count(tab) == 1 and tab.bounding_box(css("#stage")) == before
+}
+
+fn open_on_touch_screen(width: Int, height: Int) -> BrowserTab {
+  tab = open_blank_tab()
+  tab.add_touch_screen()
+  tab.visit("/?level=18")
+  tab.resize(width, height)
+  tab
+}
+
+test "on a small phone that's held sideways, a swipe can leave the stage" {
+  tab = open_on_touch_screen(667, 375)
+  tab.scroll_by(css("hgroup"), 0.0, 310.0)
+  wait(1s)
+  before = tab.bounding_box(css("#stage"))
+  booth = tab.bounding_box(css(".booth"))
+
+  // The finger lands well inside the window's left edge.
+  tab.finger_down(css(".booth"), 40.0, 200.0 - booth.y)
+  tab.finger_move(css(".booth"), 40.0, 50.0 - booth.y)
+  tab.finger_up()
+  expect tab.bounding_box(css("#stage")).y < before.y
 }
