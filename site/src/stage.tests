@@ -222,3 +222,20 @@ test "on a small phone that's held sideways, a swipe can leave the stage" {
   tab.finger_up()
   expect tab.bounding_box(css("#stage")).y < before.y
 }
+
+// A finger on the stage winds and never scrolls, so the window must always show something else.
+test "on any touch screen, the whole stage fits, and leaves room for a finger to scroll" {
+  set_time_limit(2m)
+  tab = open_on_touch_screen(1280, 800)
+  for width in [320, 480, 568, 640, 700, 701, 844, 932, 1180] {
+    for height in [260, 320, 375, 430, 568, 820] {
+      tab.resize(width, height)
+      stage = tab.bounding_box(css("#stage"))
+      expect stage.width <= F64(width) and stage.height + 44.0 <= F64(height)
+
+      // The pointer's place on the board is worked out from the stage's width alone.
+      expect (stage.width / stage.height - layout.width / layout.height).abs() < 0.01
+      expect not tab.overflows_horizontally(css("html"))
+    }
+  }
+}
