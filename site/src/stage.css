@@ -8,6 +8,11 @@ svg {
   -webkit-tap-highlight-color: transparent;
 }
 
+/* A finger on the stage can't scroll, so the stage mustn't fill the window. This leaves room for the ledge. */
+@media (any-pointer: coarse) {
+  svg { max-width: calc((100svh - 5rem) * 940 / 600); margin-inline: auto; }
+}
+
 .preview { opacity: 0.45; }
 .tug { stroke: #a85a4b; stroke-width: 5; stroke-linecap: round; stroke-dasharray: 1 11; }
 .string { filter: drop-shadow(0 3px 1.5px rgb(70 35 0 / 0.28)); }
