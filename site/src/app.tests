@@ -128,3 +128,10 @@ test "the keys that the help lists do nothing until it's closed" {
   tab.press("e")
   expect wound_count(tab) == 1
 }
+
+test "the help lists the keys in a narrow window" {
+  tab = open_tab("/")
+  tab.resize(600, 700)
+  tab.click("How to play")
+  expect tab.has_text(role(:dialog), "Pull up and right")
+}
