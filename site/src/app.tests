@@ -1,4 +1,4 @@
-import test_tabs { css, open_tab, role, wait }
+import test_tabs { BrowserTab, css, open_tab, role, wait }
 import ./playing { bite_and_wait, click_pegs, labels, remark, wound_count }
 import ./samples { at }
 
@@ -134,4 +134,17 @@ test "the help lists the keys in a narrow window" {
   tab.resize(600, 700)
   tab.click("How to play")
   expect tab.has_text(role(:dialog), "Pull up and right")
+}
+
+// Narrowing the window moves the line breaks, so this leaves out the spaces.
+fn all_words(tab: BrowserTab) -> Text { tab.texts(css(".theatre")).join("").replace(" ", "") }
+
+test "a narrow window says all that a wide one does" {
+  tab = open_tab("/?level=18")
+  tab.click(each("Hint", "Programme", "How to play"))
+  wide = all_words(tab)
+  for width in [700, 560, 320] {
+    tab.resize(width, 600)
+    expect all_words(tab) == wide
+  }
 }
