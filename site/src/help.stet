@@ -36,7 +36,7 @@ pub view Help(on.close) {
           }
         </ul>
       </section>
-      <section class="wide-only">
+      <section>
         <h3>"Keys"</h3>
         <shortcuts.Sheet commands={controls.commands()}/>
       </section>
