@@ -27,6 +27,13 @@ pub type Round {
   claim @wound.board == @level.known_winding.board
   // No hint is on show without being counted.
   claim if @remark is :hinted(_) { @was_hinted }
+  // A hint stays counted for the rest of the round, and no other move counts as one.
+  claim every method { @bill == old @bill and (@was_hinted or not old @was_hinted) }
+  claim every method except [ask_for_hint] { @was_hinted == old @was_hinted }
+  // Once the crocodile has started, nothing changes but the bite's own progress.
+  claim every method except [next_phase] {
+    @phase == old @phase and if old @phase != :winding { identical(self, old self) }
+  }
 
 pub fn Round.new(bill: Bill) -> Round {
   claim result.bill == bill
@@ -36,19 +43,9 @@ pub fn Round.new(bill: Bill) -> Round {
   Round { bill, wound: level.start(), level }
 }
 
-// Every move but asking for a hint claims this. So a hint stays counted for the rest of the round,
-// and nothing else counts as one.
-spec fn keeps_level_and_hint(before: Round, after: Round) -> Bool {
-  after.bill == before.bill and after.was_hinted == before.was_hinted
-}
-
 // Pulls the string to a free peg, or takes it back to one that it's already round. Every move comes
 // through here.
 pub fn Round.choose(edit self, peg: Spot) {
-  claim keeps_level_and_hint(old self, self)
-
-  // Once the crocodile has started, the string stays as it is.
-  claim if old @phase != :winding { identical(self, old self) }
   claim if old @phase == :winding {
     was = old @wound
     if is_lawful_pull(was, peg) {
@@ -74,7 +71,6 @@ pub fn Round.choose(edit self, peg: Spot) {
 // A drag passes over pegs that the player doesn't mean, so it only goes one peg forward or one peg
 // back, and never complains.
 pub fn Round.drag_over(edit self, peg: Spot) {
-  claim keeps_level_and_hint(old self, self)
   claim if old @phase == :winding and is_lawful_pull(old @wound, peg) {
     goes_on_to(old @wound, peg, @wound)
   }
@@ -84,7 +80,6 @@ pub fn Round.drag_over(edit self, peg: Spot) {
 
 // Pulling back the way that the string came unwinds it.
 pub fn Round.pull(edit self, heading: Heading) {
-  claim keeps_level_and_hint(old self, self)
   claim every peg in old @wound.board.pegs {
     if old @phase == :winding
         and is_lawful_pull(old @wound, peg)
@@ -105,14 +100,12 @@ pub fn Round.pull(edit self, heading: Heading) {
 pub fn Round.can_unwind(self) -> Bool { @phase == :winding and @wound.laid_count() > 0 }
 
 pub fn Round.step_back(edit self) {
-  claim keeps_level_and_hint(old self, self)
   claim if old @can_unwind() { @wound.tip() == old @wound.previous_peg() }
 
   @choose(@wound.previous_peg() else return)
 }
 
 pub fn Round.start_over(edit self) {
-  claim keeps_level_and_hint(old self, self)
   claim if old @phase == :winding { @wound.joints.size == 1 }
 
   @choose(copy @wound.board.hook)
@@ -138,7 +131,6 @@ pub fn Round.hinted_peg(self) -> Spot? {
 
 // After the count, this ties the pieces together again, and hangs them as they were.
 pub fn Round.next_phase(edit self) {
-  claim keeps_level_and_hint(old self, self)
   claim identical(@wound, old @wound)
 
   @remark = :patter
