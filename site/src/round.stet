@@ -68,11 +68,21 @@ pub fn Round.choose(edit self, peg: Spot) {
   @wound.wind_to(peg) catch snag { @remark = :snagged(snag) }
 }
 
+spec fn goes_back_one_peg(wound: Winding, shorter: Winding) -> Bool {
+  shorter.tip() == wound.previous_peg()
+    and shorter.joints.size <= wound.joints.size
+    and shorter.joints == wound.joints[..shorter.joints.size]
+}
+
 // A drag passes over pegs that the player doesn't mean, so it only goes one peg forward or one peg
 // back, and never complains.
 pub fn Round.drag_over(edit self, peg: Spot) {
   claim if old @phase == :winding and is_lawful_pull(old @wound, peg) {
     goes_on_to(old @wound, peg, @wound)
+  } else if old @phase == :winding and old @wound.previous_peg() == peg {
+    goes_back_one_peg(old @wound, @wound)
+  } else {
+    identical(self, old self)
   }
 
   if @wound.previous_peg() == peg or @wound.wound_to(peg) is not none { @choose(peg) }
@@ -88,6 +98,13 @@ pub fn Round.pull(edit self, heading: Heading) {
     }
   }
 
+  // The string moves only the way that it's pulled, and by no more than a peg.
+  claim identical(@wound, old @wound)
+    or (leads_to(old @wound.tip(), heading, @wound.tip())
+      and (goes_back_one_peg(old @wound, @wound)
+        or (is_lawful_pull(old @wound, @wound.tip())
+          and goes_on_to(old @wound, @wound.tip(), @wound))))
+
   if @phase != :winding { return }
   match @wound.peg_toward(heading) {
     none => @remark = :no_peg_that_way
@@ -100,7 +117,7 @@ pub fn Round.pull(edit self, heading: Heading) {
 pub fn Round.can_unwind(self) -> Bool { @phase == :winding and @wound.laid_count() > 0 }
 
 pub fn Round.step_back(edit self) {
-  claim if old @can_unwind() { @wound.tip() == old @wound.previous_peg() }
+  claim if old @can_unwind() { goes_back_one_peg(old @wound, @wound) }
 
   @choose(@wound.previous_peg() else return)
 }
@@ -132,6 +149,7 @@ pub fn Round.hinted_peg(self) -> Spot? {
 // After the count, this ties the pieces together again, and hangs them as they were.
 pub fn Round.next_phase(edit self) {
   claim identical(@wound, old @wound)
+  claim Int(@phase) == (Int(old @phase) + 1) % Phase.all.size
 
   @remark = :patter
   @phase = match @phase {
