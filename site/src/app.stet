@@ -2,6 +2,7 @@ import icons { Icon }
 import widgets/shortcuts
 import widgets/tooltips
 import ./controls
+import ./encore
 import ./game
 import ./help { Help }
 import ./playbill { Playbill }
@@ -10,8 +11,9 @@ import ./show { Show }
 import ./solver
 import ./sounds
 
-// Nothing on the page can get a hint without its being counted.
+// The page reaches the search only by asking a round for a hint, or by having a level made.
 claim never uses solver.hint except [Round.ask_for_hint]
+claim never uses solver.solutions except [Round.ask_for_hint, encore.invent]
 
 // A fresh round would forget a hint, so one only begins as the page opens or its address changes.
 claim never uses Round.new except [game.opening_round, game.follow_address]
