@@ -14,6 +14,18 @@ test "an encore has one solution, and fits the stage" (number: EncoreNumber) {
   expect Set.of(level.orders.map(order => order.customer)).size == level.orders.size
 }
 
+fn winning_windings(level: Level, wound: Winding) -> List<Winding> {
+  var found = wound.extensions().flat_map(longer => winning_windings(level, longer))
+  if level.is_solved_by(wound) { found.push(wound) }
+  found
+}
+
+test "the butcher doesn't promise just one winding where there are two" {
+  level = invent(4)
+  expect winning_windings(level, level.start()).size == 2
+  expect not level.patter.contains("one way to wind")
+}
+
 test "a number always gives the same encore, and the next gives another" {
   expect invent(7) == invent(7)
   expect invent(7).known_winding != invent(8).known_winding
