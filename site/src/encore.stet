@@ -25,7 +25,7 @@ const occasions: List<Text> = [
   "Picnic", "Fry-up", "Banquet", "Breakfast", "Matinee", "Supper", "Muddle",
 ]
 
-const patter = "They're calling for more! There's just one way to wind this one."
+const patter = "They're calling for more! There's just one way to cut this one."
 
 pub fn invent(number: Int) -> Level {
   var rng = random.new(number)

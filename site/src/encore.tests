@@ -20,10 +20,16 @@ fn winning_windings(level: Level, wound: Winding) -> List<Winding> {
   found
 }
 
-test "the butcher doesn't promise just one winding where there are two" {
+test "a spare sausage may be wound on, which makes a second winding that wins" {
   level = invent(4)
   expect winning_windings(level, level.start()).size == 2
-  expect not level.patter.contains("one way to wind")
+}
+
+test "there's just one way to cut an encore, as the butcher says" (number: EncoreNumber) {
+  set_time_limit(2m)
+  level = invent(number)
+  cuts = Set.of(winning_windings(level, level.start()).map(wound => bite(wound)))
+  expect cuts == Set.of([bite(level.known_winding)])
 }
 
 test "a number always gives the same encore, and the next gives another" {
