@@ -13,6 +13,14 @@ The page is HTML and SVG, written in Stet. Stet's pages are experimental, and th
     stet prove          # proves the claims
     stet release        # writes the site to site/dist
 
+## Questions for the owner
+
+The brief doesn't settle these. Please answer the first two before a release.
+
+1. **Should a hint outlast a reload?** Today it doesn't. A player can follow the hints to the answer, reload or visit another level, wind it again, and be given "a star for needing no hint". The page could save which levels were hinted. You'd then have to say when the star can be won again: never, or once the level has been won.
+2. **Should a half-finished winding be kept?** Today it's lost without a warning on a reload, on Back, or on going to another level, and **Start over** can't be undone. That's a dozen pegs or so. The page could save each level's winding, and would then need to save its hint too.
+3. **Should the programme list the encores that were won?** Today it offers only the first unsolved one. So an encore's star is saved but never shown there, and only its link or **Next level** leads back to it.
+
 ## The rules
 
 The brief is in SPEC.md. It leaves these open, and the page decides them so.
@@ -22,6 +30,8 @@ The brief is in SPEC.md. It leaves these open, and the page decides them so.
 - The string needn't all be wound. What's left hangs in a coil, and stays on the last piece.
 - An order has a length, and may ask for only one flavor, for none of one, or for an exact number of one. A level is won when every order is filled and no piece is left over.
 - A hint counts for the rest of the round, through misses and **Start over**. A new round begins on a reload, or on going to another level, so the star can be won on a later visit.
+- A click, a drag or a touch on the stage gives it the focus, so Space and Enter only choose a peg that the keyboard went to.
+- A finger on the stage never scrolls or zooms the page. So on a touch screen, the stage is always shorter than the window.
 - An encore's link always opens the same level. That depends on solver.stet and the rules, as well as on encore.stet.
 - If the browser's storage is full, the page says once that it couldn't save, and the game goes on. The win is saved with that tab's next one that fits, along with whatever other tabs have saved, and is lost if the page is reloaded first. If another tab has meanwhile saved something that this version can't keep, this one saves no more until it's reloaded.
 
@@ -31,32 +41,33 @@ These hold for every board, string and list of orders.
 
 - **The pegs** (board.stet) stand in holes, and none is on the bite line.
 - **The winding** (winding.stet) starts at the hook, ends at a peg, bends only at pegs and uses none twice. No sausage is stretched, or lies along the line. Every joint is over a hole.
-- **A pull** (winding.stet, round.stet) succeeds just when it's to a free peg that's in line, with no peg in the way and enough sausages in the coil. It then lays one straight strand. One that's refused leaves the string alone, and its snag is true, down to the number of sausages that it needed. Until the bite, choosing a peg, dragging over it and pulling toward it each make any such pull that's allowed.
+- **A pull** (winding.stet, round.stet) succeeds just when it's to a free peg that's in line, with no peg in the way and enough sausages in the coil. It then lays one straight strand. One that's refused leaves the string alone, and its snag is true, down to the number of sausages that it needed. Until the bite, choosing a peg, dragging over it and pulling toward it each make any such pull that's allowed. A drag or a key moves the string by at most one peg, and **Unwind** by just one. Once the bite has begun, no move changes the string.
 - **The bite** (bite.stet) breaks the string at every joint that crosses the line, and nowhere else. No piece is left on both sides. The pieces together contain every sausage, in its original order.
 - **The orders** (orders.stet, serving.stet) are only given pieces of the right length and contents, and no piece fills two. No other way of handing out the pieces would fill more. A bite counts as exact just when there's a way to fill them all with nothing left over.
 - **Every level has a known winding** (level.stet), whose bite is exact. That's checked whenever a level is made, and the proof is that none can be made without the check.
-- **A hint** (solver.stet, round.stet, app.stet) says to bite just when the winding solves the level. The page can't ask for one without its being counted. No move forgets a hint, and no other move counts as one.
+- **A hint** (solver.stet, round.stet, app.stet) says to bite just when the winding solves the level. The page only reaches the search by asking a round for a hint, which that round counts, or by having an encore made. No move forgets a hint, and no other move counts as one. That includes any move that's added later.
 - **A win is recorded** (progress.stet, game.stet, app.stet) only for a round whose bite is exact, under the name of the level that the round is on. Nothing on the page writes to storage but `save_win`, at such a bite, and the sound's switch.
-- **Recording a win** adds a star just when the round had no hint. It never takes away an earlier win or star, or gives one to another level.
+- **Recording a win** adds a star just when the round had no hint. It never takes away an earlier win or star, or gives one to another level. Merging two tabs' saves keeps every win and star, and adds none.
 
 ### Where the proofs stop
 
 - They're about calls that return. Only a pull is proved always to end, and never to panic. So the claims about a round assume that its level gets made.
 - They take `Spot.is_hole` as the meaning of a hole. A test draws it out.
 - No claim covers the views, such as which peg or heading a click or a key means, or the words for a snag.
-- Each of `Round`'s moves has its own claim to keep a hint, so a new move needs one too. The compiler checks that only `opening_round` and `follow_address` begin a round, but when those run is only tested.
-- That `save_win` passes the win to `record_win` and on to the browser, and that every exact bite gets there, is only tested.
+- A hint is only proved to last as long as its round. The compiler checks that only `opening_round` and `follow_address` begin a round, but when those run is only tested.
+- No claim stops a view from showing a level's known winding, or a hint from a copy of the round. None does.
+- That `save_win` passes the win to `record_win` and on to the browser, that it saves nothing else, and that every exact bite gets there, is only tested.
 - The claim at `save_win` relies on Stet's experimental model of a page.
 
 ## What's only tested
 
 - That an encore's link opens the level that it always has. The tests fix the title, pegs, hook, string and orders of encores 1 to 400 and 999900 to 999999, and read the last of those back from the page.
-- That all 18 levels pass their check, and can be won on the page. Each has just one solution, if you stop at the peg that completes it, as trying every winding shows. For encores, that's tested on a sample of numbers, as is the fact that making one up ever finishes.
+- That all 18 levels pass their check, and can be won on the page. Each has just one solution, if you stop at the peg that completes it, as trying every winding shows. For encores, that's tested on a sample of numbers, as are the facts that every winding that wins cuts the same pieces, and that making one up ever finishes.
 - That the hints' search misses no solution. It's compared with one that tries every winding, on all 18 boards, on a sample of encores, and on levels that are made from random windings.
 - That following the hints leads to a win, and that none leads to a dead end or goes further back than it must.
 - The two refusals that only a key can get: that there's no peg that way, or that it's already wound.
-- Which level the game picks up at, that an existing save keeps its meaning, and what happens when storage is full or damaged, or two tabs save.
-- All else that the page shows and does: the drawing, the tickets, the count, clicks, drags, touch, keys and addresses.
+- Which level the game picks up at, that an existing save keeps its meaning, and what happens when storage is full or damaged, or two tabs save, or both.
+- All else that the page shows and does: the drawing, the tickets, the count, clicks, drags, touch, keys, the focus, addresses and small windows.
 
 The sounds are played in the tests, but nothing checks how they sound. The animations were only looked at in still pictures.
 
