@@ -56,3 +56,24 @@ pub fn drawn_links(tab: BrowserTab, parent: Str) -> Text {
 
   letters
 }
+
+pub fn go_to_level(tab: BrowserTab, number: Int) {
+  tab.click("Programme")
+  tab.click(css(".entry[href$='?level={number}']"))
+}
+
+pub type Award = no_award | tick | star
+
+// What the programme shows beside a level.
+pub fn award(tab: BrowserTab, number: Int) -> Award {
+  tab.click("Programme")
+  entry = ".entry[href$='?level={number}']"
+  expect tab.count(css(entry)) == 1
+  marks = (tab.count(css("{entry} .award")), tab.count(css("{entry} .star")))
+  tab.click("Close")
+  match marks {
+    (0, _) => :no_award
+    (_, 0) => :tick
+    else => :star
+  }
+}
