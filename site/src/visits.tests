@@ -1,0 +1,92 @@
+// Checks two tabs against a plain model of what the page should remember.
+import json
+import random
+import test_tabs { BrowserTab, open_blank_tab, open_tab }
+import ./grid { Spot }
+import ./playing { bite_and_wait, go_to_level, press_pegs, remark }
+import ./progress { Progress }
+import ./samples { at }
+
+with test_tabs
+
+// The windings that win levels 1 and 2. No other is tried, so a count of pegs says what's wound.
+const answers: List<List<Spot>> = [[at(8, -2), at(12, 2)], [at(5, -1), at(7, -1), at(10, 2)]]
+
+type Step = hint | wind | unwind | start_over | bite | win | reload | change_level
+
+data Memory { is_hinted: Bool = false, is_won: Bool = false, has_star: Bool = false }
+data Visit { level: Int, wound: Int = 0, is_hinted: Bool = false }
+
+fn begin_visit(level: Int, memory: Memory) -> Visit { Visit { level, is_hinted: memory.is_hinted } }
+
+fn move_string(wound: Int, edit visit: Visit) { visit.wound = wound }
+
+fn wind_on(tab: BrowserTab, wound: Int, edit visit: Visit) {
+  press_pegs(tab, answers[visit.level - 1][visit.wound..wound])
+  move_string(wound, edit visit)
+}
+
+fn bite(tab: BrowserTab, edit visit: Visit, edit memory: Memory) {
+  bite_and_wait(tab)
+  if visit.wound < answers[visit.level - 1].size { return tab.click("Tie them up and try again") }
+
+  visit.is_hinted = visit.is_hinted or memory.is_hinted
+  memory = Memory { is_won: true, has_star: memory.has_star or not visit.is_hinted }
+  expect remark(tab).contains("a star for needing no hint") == not visit.is_hinted
+  tab.click("See my winding")
+}
+
+fn take_step(tab: BrowserTab, step: Step, edit visit: Visit, edit memories: List<Memory>) {
+  (level, answer_size) = (visit.level, answers[visit.level - 1].size)
+  edit memory = memories[level - 1]
+  match step {
+    :hint => {
+      tab.click("Hint")
+      visit.is_hinted = true
+      memory.is_hinted = true
+    }
+    :wind => wind_on(tab, min(visit.wound + 1, answer_size), edit visit)
+    :unwind => {
+      tab.press("u")
+      move_string(max(visit.wound - 1, 0), edit visit)
+    }
+    :start_over => {
+      tab.press("r")
+      move_string(0, edit visit)
+    }
+    :bite => bite(tab, edit visit, edit memory)
+    :win => {
+      wind_on(tab, answer_size, edit visit)
+      bite(tab, edit visit, edit memory)
+    }
+    :reload => {
+      tab.reload()
+      visit = begin_visit(level, memory)
+    }
+    :change_level => {
+      go_to_level(tab, 3 - level)
+      visit = begin_visit(3 - level, memories[2 - level])
+    }
+  }
+}
+
+test "through moves, reloads, levels and tabs, a star goes to just the wins that had no hint" {
+  set_time_limit(3m)
+  var rng = random.new(each(0..8))
+  first = open_blank_tab()
+
+  // Sound would move this long test to a real browser.
+  first.store(:local, "sound", "false")
+  first.visit("/?level=1")
+  tabs = [first, open_tab("/?level=1")]
+  var visits = List.filled(2, Visit { level: 1 }), memories = List.filled(2, Memory {})
+  for _ in 0..60 {
+    (which, step) = (rng.below(2), Step.all[rng.below(Step.all.size)])
+    take_step(tabs[which], step, edit visits[which], edit memories)
+    saved = json.decode<Progress>(first.stored(:local, "progress") else "\{}")
+    for i, memory in memories {
+      expect saved.solved.has("Level {i + 1}") == memory.is_won
+      expect saved.starred.has("Level {i + 1}") == memory.has_star
+    }
+  }
+}
