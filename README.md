@@ -15,11 +15,10 @@ The page is HTML and SVG, written in Stet. Stet's pages are experimental, and th
 
 ## Questions for the owner
 
-The brief doesn't settle these. Please answer the first two before a release.
+The brief doesn't settle these.
 
-1. **Should a hint outlast a reload?** Today it doesn't. A player can follow the hints to the answer, reload or visit another level, wind it again, and be given "a star for needing no hint". The page could save which levels were hinted. You'd then have to say when the star can be won again: never, or once the level has been won.
-2. **Should a half-finished winding be kept?** Today it's lost without a warning on a reload, on Back, or on going to another level, and **Start over** can't be undone. That's a dozen pegs or so. The page could save each level's winding, and would then need to save its hint too.
-3. **Should the programme list the encores that were won?** Today it offers only the first unsolved one. So an encore's star is saved but never shown there, and only its link or **Next level** leads back to it.
+1. **Should a half-finished winding be kept?** Today it's lost without a warning on a reload, on Back, or on going to another level, and **Start over** can't be undone. That's a dozen pegs or so. The page could save each level's winding, and would then need to save its hint too.
+2. **Should the programme list the encores that were won?** Today it offers only the first unsolved one. So an encore's star is saved but never shown there, and only its link or **Next level** leads back to it.
 
 ## The rules
 
@@ -29,7 +28,8 @@ The brief is in SPEC.md. It leaves these open, and the page decides them so.
 - The string runs straight from a peg to the next one along the grid. It may cross itself, but uses no peg twice.
 - The string needn't all be wound. What's left hangs in a coil, and stays on the last piece.
 - An order has a length, and may ask for only one flavor, for none of one, or for an exact number of one. A level is won when every order is filled and no piece is left over.
-- A hint counts for the rest of the round, through misses and **Start over**. A new round begins on a reload, or on going to another level, so the star can be won on a later visit.
+- A hint counts against its level until that level is next won, through reloads, other levels, closing the page, misses and **Start over**. It counts in every tab, even one that was already open on that level. "Level" includes an encore.
+- A visit begins on a reload, or on going to another level. Once a level is won, a later visit starts clean and can earn the star. A visit that asked for a hint, began with one or made a hinted win stays hinted, so **See my winding** and a second bite earn none. A star that's held is never lost.
 - A click, a drag or a touch on the stage gives it the focus, so Space and Enter only choose a peg that the keyboard went to.
 - A finger on the stage never scrolls or zooms the page. So on a touch screen, the stage is always shorter than the window.
 - An encore's link always opens the same level. That depends on solver.stet and the rules, as well as on encore.stet.

@@ -5,6 +5,7 @@ import ./controls
 import ./encore
 import ./game
 import ./help { Help }
+import ./memory
 import ./playbill { Playbill }
 import ./round { Round }
 import ./show { Show }
@@ -15,12 +16,17 @@ import ./sounds
 claim never uses solver.hint except [Round.ask_for_hint]
 claim never uses solver.solutions except [Round.ask_for_hint, encore.invent]
 
-// A fresh round would forget a hint, so one only begins as the page opens or its address changes.
-claim never uses Round.new except [game.opening_round, game.follow_address]
+// Every hint is remembered, every round begins with its level's, and only a win forgets one.
+claim never uses Round.ask_for_hint except [game.give_hint]
+claim never uses Round.new except [game.begin_visit]
+claim never uses memory.forget except [game.save_win]
+
+// No move costs a star but Hint, though a bite counts another tab's.
+claim never uses Round.count_hint except [game.take_bite]
 
 // A win is only saved at a bite, which save_win requires to be exact.
 claim never uses game.save_win except [game.take_bite]
-claim never uses Storage.set except [game.save_win, sounds.toggle]
+claim never uses Storage.set except [game.save_win, memory.store, sounds.toggle]
 
 view Page() {
   var listener = shortcuts.Listener()

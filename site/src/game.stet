@@ -2,6 +2,7 @@
 import router
 import storage
 import ./controls { Control }
+import ./memory
 import ./programme { Bill }
 import ./progress { Progress, read_whole }
 import ./round { Round, is_won }
@@ -18,17 +19,21 @@ var opening_bill = @progress.first_unsolved(:level(1))
 live wanted_bill =
   programme.read_bill(router.query("level"), router.query("encore")) else @opening_bill
 
-pub var round = opening_round()
+pub var round = begin_visit(@wanted_bill)
 pub live tally = @round.tally()
 
-fn opening_round() -> Round { Round(@wanted_bill) }
+fn begin_visit(bill: Bill) -> Round {
+  claim memory.is_hinted(bill) returned result.was_hinted
+
+  Round(bill, memory.is_hinted(bill))
+}
 
 task follow_address {
   restart on @wanted_bill
 
   if @round.bill == @wanted_bill { return }
   take_bite.stop()
-  @round = Round(@wanted_bill)
+  @round = begin_visit(@wanted_bill)
 }
 
 // An encore is shared by its link, so one that the game picks up by itself needs its address.
@@ -44,7 +49,7 @@ pub fn run(control: Control) {
     :pull(heading) => @round.pull(heading)
     :unwind => @round.step_back()
     :start_over => @round.start_over()
-    :hint => @round.ask_for_hint()
+    :hint => give_hint()
     :bite => if @round.phase == :winding { take_bite() }
     :tie_up => if @round.phase == :counted { @round.next_phase() }
   }
@@ -53,12 +58,24 @@ pub fn run(control: Control) {
   if laid != laid_before { sounds.pluck(laid) }
 }
 
+fn give_hint() {
+  claim after Round.ask_for_hint(asked) returned _ { memory.keep_hint(asked.bill) called }
+
+  if @round.phase != :winding { return }
+  @round.ask_for_hint()
+  memory.keep_hint(@round.bill)
+}
+
 action take_bite() {
   skip if running
 
   // A win is saved at once, in case the player leaves before the count.
   is_win = @round.level.is_solved_by(@round.wound)
-  if is_win { save_win(@round) }
+  if is_win {
+    // Another tab may have had a hint since the round began.
+    if memory.is_hinted(@round.bill) { @round.count_hint() }
+    save_win(@round)
+  }
 
   @round.next_phase()
   sounds.growl()
@@ -73,6 +90,7 @@ action take_bite() {
 fn save_win(won: Round) {
   proved require is_won(won)
 
+  memory.forget(won.bill)
   @saved.change(it => it.record_win(won))
   if @saved.has_failed { save_with_other_tabs_wins() }
 }

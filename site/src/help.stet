@@ -26,7 +26,9 @@ pub view Help(on.close) {
             "Every customer needs a piece of their own, of the right length and contents. If you miss, tie them up and try again."
           </li>
         </ol>
-        <p>"Every level can be done. Solve one without a hint, and you get a star."</p>
+        <p>
+          "Every level can be done. Solve one without a hint, and you get a star. A hint loses you that star until you've won the level, even if you start over, reload or use another tab. To win it after that, come back to the level and solve it with no hint. A star that you have is yours to keep."
+        </p>
         <ul class="flavors">
           for flavor in Flavor.all {
             <li>

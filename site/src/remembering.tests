@@ -1,5 +1,5 @@
 // What the page remembers of a level between visits.
-import test_tabs { BrowserTab, css, open_tab }
+import test_tabs { BrowserTab, open_tab, role }
 import ./playing { award, bite_and_wait, go_to_level, press_pegs, remark, wound_count }
 import ./samples { at }
 
@@ -37,4 +37,37 @@ test "a hint counts in a tab that was already open on its level" {
   second.click("See my winding")
   bite_and_wait(second)
   expect award(second, 1) == :tick
+}
+
+test "with storage full, a hint still counts in its tab" {
+  tab = open_tab("/?level=1")
+  tab.set_storage_full(true)
+  tab.click("Hint")
+  go_to_level(tab, 2)
+  tab.back()
+  win_first_level(tab)
+  expect remark(tab) == plain_win
+}
+
+test "a hint counts in a tab that slept through it, and whatever its text has become" {
+  tab = open_tab("/?level=1")
+  tab.store(:local, "unfinished/hint/Level 1", each("true", "", "sausages"), is_heard: false)
+  win_first_level(tab)
+  expect remark(tab) == plain_win
+}
+
+test "Hint's key does nothing during a bite, so the next visit can earn a star" {
+  tab = open_tab("/?level=1")
+  win_first_level(tab)
+  tab.press("h")
+  tab.reload()
+  win_first_level(tab)
+  expect remark(tab).ends_with("a star for needing no hint.")
+}
+
+test "How to play says how a star is lost and won again" {
+  tab = open_tab("/")
+  tab.click("How to play")
+  expect tab.has_text(role(:dialog), "A hint loses you that star until you've won the level")
+  expect tab.has_text(role(:dialog), "come back to the level and solve it with no hint")
 }

@@ -29,18 +29,18 @@ pub type Round {
   claim if @remark is :hinted(_) { @was_hinted }
   // A hint stays counted for the rest of the round, and no other move counts as one.
   claim every method { @bill == old @bill and (@was_hinted or not old @was_hinted) }
-  claim every method except [ask_for_hint] { @was_hinted == old @was_hinted }
+  claim every method except [ask_for_hint, count_hint] { @was_hinted == old @was_hinted }
   // Once the crocodile has started, nothing changes but the bite's own progress.
   claim every method except [next_phase] {
     @phase == old @phase and if old @phase != :winding { identical(self, old self) }
   }
 
-pub fn Round.new(bill: Bill) -> Round {
-  claim result.bill == bill
-  claim result.phase == :winding and result.wound.joints.size == 1 and not result.was_hinted
+pub fn Round.new(bill: Bill, is_level_hinted: Bool) -> Round {
+  claim result.bill == bill and result.was_hinted == is_level_hinted
+  claim result.phase == :winding and result.wound.joints.size == 1
 
   level = bill.level_to_play()
-  Round { bill, wound: level.start(), level }
+  Round { bill, wound: level.start(), level, was_hinted: is_level_hinted }
 }
 
 // Pulls the string to a free peg, or takes it back to one that it's already round. Every move comes
@@ -136,6 +136,13 @@ pub fn Round.ask_for_hint(edit self) {
   if @phase != :winding { return }
   @remark = :hinted(solver.hint(@level, @wound))
   @was_hinted = true
+}
+
+// Counts a hint that was given for this level in another tab.
+pub fn Round.count_hint(edit self) {
+  claim if old @phase == :winding { identical(self, Round { ..old self, was_hinted: true }) }
+
+  if @phase == :winding { @was_hinted = true }
 }
 
 // The peg that the hint on show points at.

@@ -27,7 +27,7 @@ test "no move disturbs a bite, and the count has every sausage" (
   moves: List<Move>,
 ) {
   set_time_limit(2m)
-  var round = Round(:level(number))
+  var round = Round(:level(number), false)
   for move in moves {
     before = copy round
     make(edit round, move)

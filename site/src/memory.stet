@@ -1,0 +1,42 @@
+// What the browser remembers of a level until it's next won.
+//
+// Each thing has a key of its own, apart from the wins. So saving one never rewrites another, even
+// if two tabs save at the same moment.
+import storage
+import ./programme { Bill }
+
+const key_prefix = "unfinished/"
+
+// Something that didn't fit. It lasts until a reload, or until another tab replaces what's stored.
+data Unsaved { text: Text?, in_place_of: Text? }
+
+var unsaved = Map<Text, Unsaved>()
+
+live other_tabs = storage.watch(key_prefix, on.outside_change: drop_overtaken())
+
+fn drop_overtaken() {
+  @unsaved.retain((name, it) => stored(name) == it.in_place_of)
+}
+
+fn stored(name: Str) -> Text? { Storage.get(:local, "{key_prefix}{name}") }
+
+fn recall(name: Str) -> Text? {
+  if @unsaved.get(name) is some(it) { it.text } else { stored(name) }
+}
+
+fn store(name: Str, text: Str?) {
+  if Storage.set(:local, "{key_prefix}{name}", text) {
+    _ = @unsaved.swap_remove(name)
+  } else {
+    @unsaved[name] = Unsaved { text, in_place_of: stored(name) }
+  }
+}
+
+fn hint_name(bill: Bill) -> Text { "hint/{bill.label()}" }
+
+// Any text counts, so a damaged one doesn't give a star away.
+pub fn is_hinted(bill: Bill) -> Bool { recall(hint_name(bill)) is not none }
+
+pub fn keep_hint(bill: Bill) { store(hint_name(bill), "true") }
+
+pub fn forget(bill: Bill) { store(hint_name(bill), none) }
