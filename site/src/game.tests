@@ -1,6 +1,9 @@
 import test_tabs { BrowserTab, css, open_blank_tab, open_tab, role, wait }
 import ./encore
-import ./playing { bite_and_wait, drawn_links, heading, labels, press_pegs, remark, wound_count }
+import ./playing {
+  bite_and_wait, drawn_links, heading, labels, press_pegs, remark, warns_of_unsaved_win,
+  wound_count,
+}
 import ./samples { at }
 import ./sketch
 import ./words
@@ -133,6 +136,19 @@ test "the game goes on while storage stays full" {
   wind_second_level(tab)
   bite_and_wait(tab)
   expect solved_levels(tab) == ["1 First Bite", "2 The Sidestep", "3 The Long Way Round"]
+}
+
+test "a win that can't be saved says so, even after the notice was dismissed" {
+  tab = win_with_storage_full()
+  tab.click("Dismiss")
+  tab.click("Next level")
+  for peg in [at(5, -1), at(7, -1), at(10, 2)] {
+    press_pegs(tab, [peg])
+    expect not tab.has_text(css("body"), "couldn't be saved")
+  }
+
+  bite_and_wait(tab)
+  expect tab.has_text(css("body"), "couldn't be saved") and warns_of_unsaved_win(tab)
 }
 
 test "once there's room, the next win also saves the one that didn't fit" {

@@ -20,6 +20,11 @@ pub fn click_pegs(tab: BrowserTab, pegs: [Spot]) {
 
 pub fn remark(tab: BrowserTab) -> Text { tab.texts(css(".remark")).join("") }
 
+// Whether the applause says that its win wasn't saved.
+pub fn warns_of_unsaved_win(tab: BrowserTab) -> Bool {
+  tab.has_text(css(".prompt-corner"), "This win couldn't be saved")
+}
+
 // How many pegs the string goes round, not counting the hook.
 pub fn wound_count(tab: BrowserTab) -> Int { tab.count(css(".peg.wound")) - 1 }
 
