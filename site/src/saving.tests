@@ -2,7 +2,7 @@
 import json
 import random
 import test_tabs { BrowserTab, open_tab }
-import ./playing { bite_and_wait, press_pegs }
+import ./playing { bite_and_wait, press_pegs, warns_of_unsaved_win }
 import ./programme
 import ./progress { Progress }
 
@@ -26,7 +26,7 @@ fn stored_awards(tab: BrowserTab) -> Set<Text> {
 }
 
 // Each turn wins a new level, so that any win that's lost is missed.
-test "a win that fits saves all that its tab has won, and erases nothing" {
+test "a win that fits saves all that its tab has won, and erases nothing, and any other says so" {
   set_time_limit(2m)
   var rng = random.new(each(0..8))
   tabs = [open_tab("/"), open_tab("/")]
@@ -34,6 +34,7 @@ test "a win that fits saves all that its tab has won, and erases nothing" {
   // Sound would move this long test to a real browser.
   tabs[0].click("Sound")
   var expected = Set<Text>(), since_reload: List<List<Text>> = [[], []]
+  var is_unsaved = [false, false]
   for number in 1..=12 {
     (which, is_full, takes_hint) = (rng.below(2), rng.below(3) == 0, rng.below(3) == 0)
     tab = tabs[which]
@@ -51,5 +52,10 @@ test "a win that fits saves all that its tab has won, and erases nothing" {
     }
 
     expect stored_awards(tab) == expected
+    if number % 4 != 0 and tab.is_visible("Dismiss") { tab.click("Dismiss") }
+
+    // The other tab's applause, if it's still showing, has to stay true as well.
+    is_unsaved[which] = is_full
+    for i, each_tab in tabs { expect warns_of_unsaved_win(each_tab) == is_unsaved[i] }
   }
 }
