@@ -33,7 +33,7 @@ The brief is in SPEC.md. It leaves these open, and the page decides them so.
 - A click, a drag or a touch on the stage gives it the focus, so Space and Enter only choose a peg that the keyboard went to.
 - A finger on the stage never scrolls or zooms the page. So on a touch screen, the stage is always shorter than the window.
 - An encore's link always opens the same level. That depends on solver.stet and the rules, as well as on encore.stet.
-- If the browser's storage is full, the page says once that it couldn't save, and the game goes on. The win is saved with that tab's next one that fits, along with whatever other tabs have saved, and is lost if the page is reloaded first. If another tab has meanwhile saved something that this version can't keep, this one saves no more until it's reloaded.
+- If the browser's storage is full, the game goes on. Every win that can't be saved says so while its applause is showing, whatever was dismissed before. The win is saved with that tab's next one that fits, along with whatever other tabs have saved, and is lost if the page is reloaded first. If another tab has meanwhile saved something that this version can't keep, this one saves no more until it's reloaded.
 
 ## What's proved
 

@@ -13,6 +13,9 @@ const save_key = "progress"
 live saved = storage.slot(save_key, Progress {})
 pub live progress = @saved.value
 
+// Only a win is saved in this slot, so this is about the latest one.
+pub live is_win_unsaved = @saved.has_failed
+
 // This is fixed when the page opens, so that a win doesn't whisk its own level away.
 var opening_bill = @progress.first_unsolved(:level(1))
 

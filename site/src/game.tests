@@ -151,6 +151,18 @@ test "a win that can't be saved says so, even after the notice was dismissed" {
   expect tab.has_text(css("body"), "couldn't be saved") and warns_of_unsaved_win(tab)
 }
 
+test "a second bite says again that its win wasn't saved, until there's room" {
+  tab = win_with_storage_full()
+  tab.click("Dismiss")
+  for is_full in [true, false] {
+    tab.set_storage_full(is_full)
+    tab.click("See my winding")
+    expect not warns_of_unsaved_win(tab)
+    bite_and_wait(tab)
+    expect warns_of_unsaved_win(tab) == is_full
+  }
+}
+
 test "once there's room, the next win also saves the one that didn't fit" {
   tab = win_with_storage_full()
   tab.set_storage_full(false)
@@ -193,6 +205,7 @@ test "a win that didn't fit never replaces a save that this version can't keep w
   wind_second_level(tab)
   bite_and_wait(tab)
   expect tab.stored(:local, "progress") == newer and tab.is_visible(unsaved_notice)
+  expect warns_of_unsaved_win(tab)
 }
 
 test "a nonsensical address or a damaged save opens the first level" {

@@ -50,6 +50,16 @@ hgroup h2 { margin: 0; color: var(--cream); font: 700 1.6rem/1.15 var(--font-hea
   font: italic 1.05rem/1.3 var(--font-heading);
 }
 
+.unsaved {
+  margin: 0;
+  padding: 0.4rem 0.7rem;
+  border-left: 6px solid var(--red);
+  border-radius: 8px;
+  background: var(--cream);
+  color: var(--ink);
+  font-weight: 600;
+}
+
 .big {
   min-height: 3.1rem;
   border: 0;

@@ -42,6 +42,10 @@ pub view Show() {
 }
 
 view Applause() {
+  // The slot has a notice too, but once that's dismissed, it stays away until a save succeeds.
+  if game.is_win_unsaved {
+    <p class="unsaved" role="alert">"This win couldn't be saved on this device."</p>
+  }
   <button class="big" autofocus on.click={router.push(game.round.bill.next().address())}>
     "Next level" <Icon name={icons.arrow_right}/>
   </button>
