@@ -4,7 +4,7 @@ A puzzle in a Punch and Judy booth. Wind a string of sausages round the pegs, so
 
 Click a ringed peg, or drag the string to it. The string will break wherever it crosses the red line, and the ledge under the stage shows the pieces so far. When they match the orders, press **Bite!** A miss costs nothing. **Hint** starts from your own winding, and a level that's solved without one earns a star. **How to play** lists the keys.
 
-There are 18 levels, and then as many made-up encores as you like, each with a link to share. Wins and stars are saved in the browser. A half-finished winding isn't.
+There are 18 levels, and then as many made-up encores as you like, each with a link to share. Wins, stars, hints and half-finished windings are saved in the browser.
 
 The page is HTML and SVG, written in Stet. Stet's pages are experimental, and this one has only been tried in Chromium. It needs Node 22.15 or later to build.
 
@@ -13,16 +13,9 @@ The page is HTML and SVG, written in Stet. Stet's pages are experimental, and th
     stet prove          # proves the claims
     stet release        # writes the site to site/dist
 
-## Questions for the owner
-
-The brief doesn't settle these.
-
-1. **Should a half-finished winding be kept?** Today it's lost without a warning on a reload, on Back, or on going to another level, and **Start over** can't be undone. That's a dozen pegs or so. The page could save each level's winding, and would then need to save its hint too.
-2. **Should the programme list the encores that were won?** Today it offers only the first unsolved one. So an encore's star is saved but never shown there, and only its link or **Next level** leads back to it.
-
 ## The rules
 
-The brief is in SPEC.md. It leaves these open, and the page decides them so.
+The brief is in SPEC.md. It leaves these open, and the owner or the page has decided them so.
 
 - The holes make a grid of triangles whose sides are one sausage long, and the bite line runs along a row that has no pegs. So the string can only cross the line at a joint.
 - The string runs straight from a peg to the next one along the grid. It may cross itself, but uses no peg twice.
@@ -30,10 +23,22 @@ The brief is in SPEC.md. It leaves these open, and the page decides them so.
 - An order has a length, and may ask for only one flavor, for none of one, or for an exact number of one. A level is won when every order is filled and no piece is left over.
 - A hint counts against its level until that level is next won, through reloads, other levels, closing the page, misses and **Start over**. It counts in every tab, even one that was already open on that level. "Level" includes an encore.
 - A visit begins on a reload, or on going to another level. Once a level is won, a later visit starts clean and can earn the star. A visit that asked for a hint, began with one or made a hinted win stays hinted, so **See my winding** and a second bite earn none. A star that's held is never lost.
+- Each level keeps its own winding, as it was after the last move. On the player's return it's on the pegs, unbitten, with the usual patter and no hint arrow, and **Unwind** goes back through it. A miss keeps it, and **Start over** empties it.
+- A win clears the winding, though **See my winding** still shows it. If the player then moves the string, that winding is kept, and so is the visit's hint, if it had one.
+- With two tabs on one level, the latest move is the one that's kept. A hint, a miss and a refused pull aren't moves. A string never moves because of another tab, and tabs on different levels never erase each other's windings or hints.
+- If a kept winding can't be wound on its level, that level starts at the hook. Its hint, the other windings, and all wins and stars stay.
+- The programme lists each won encore with its tick or star, along with the first unsolved one, in numerical order.
 - A click, a drag or a touch on the stage gives it the focus, so Space and Enter only choose a peg that the keyboard went to.
 - A finger on the stage never scrolls or zooms the page. So on a touch screen, the stage is always shorter than the window.
 - An encore's link always opens the same level. That depends on solver.stet and the rules, as well as on encore.stet.
 - If the browser's storage is full, the game goes on. Every win that can't be saved says so while its applause is showing, whatever was dismissed before. The win is saved with that tab's next one that fits, along with whatever other tabs have saved, and is lost if the page is reloaded first. If another tab has meanwhile saved something that this version can't keep, this one saves no more until it's reloaded.
+- **With storage full, a winding or a hint that doesn't fit lasts only in its tab, until a reload.** No notice says so. After the reload the level has whatever last fitted, so such a hint no longer counts.
+
+### What must always hold
+
+- While storage works, no win earns a star if its level was hinted since it was last won, or if its winding was kept from a hinted visit.
+- A winding that comes back is one that the player made on that level, and is lawful, whatever storage holds.
+- Saving a winding or a hint never costs a win or a star.
 
 ## What's proved
 
