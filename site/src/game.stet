@@ -28,7 +28,7 @@ pub live tally = @round.tally()
 fn begin_visit(bill: Bill) -> Round {
   claim memory.is_hinted(bill) returned result.was_hinted
 
-  Round(bill, memory.is_hinted(bill))
+  Round(bill, memory.is_hinted(bill), none)
 }
 
 task follow_address {

@@ -3,11 +3,13 @@
 //
 // Columns count half sausages, which keeps the staggered rows in whole numbers. Rows count down
 // from the bite line, which is row 0.
+import json { Json }
 
 pub const last_column = 14
 pub const deepest_row = 3
 
 pub data Spot { column: Int, row: Int }
+pub Spot is Json
 
 pub table Heading | across: Int | down: Int | words: Str {
   left            | -2          | 0         | "left"

@@ -1,5 +1,6 @@
 // One go at a level.
 import ./bite { bite }
+import ./draft { Draft }
 import ./grid { Heading, Spot, leads_to }
 import ./level { Level }
 import ./programme { Bill }
@@ -35,12 +36,36 @@ pub type Round {
     @phase == old @phase and if old @phase != :winding { identical(self, old self) }
   }
 
-pub fn Round.new(bill: Bill, is_level_hinted: Bool) -> Round {
-  claim result.bill == bill and result.was_hinted == is_level_hinted
-  claim result.phase == :winding and result.wound.joints.size == 1
+pub fn Round.new(bill: Bill, is_level_hinted: Bool, draft: Draft?) -> Round {
+  claim result.bill == bill and result.phase == :winding and result.remark == :patter
+  claim result.was_hinted == (is_level_hinted or draft?.was_hinted == true)
+
+  // The string is at the hook, unless it's the whole of a draft that was made on this level.
+  claim result.wound.joints.size == 1
+    or (draft is some(kept)
+      and kept.level == bill.label()
+      and kept.pegs == result.wound.wound_pegs())
 
   level = bill.level_to_play()
-  Round { bill, wound: level.start(), level, was_hinted: is_level_hinted }
+  var wound = level.start()
+  if draft is some(kept) and kept.level == bill.label() {
+    wound = Winding.round_pegs(wound.board, kept.pegs) else wound
+  }
+
+  Round { bill, wound, level, was_hinted: is_level_hinted or draft?.was_hinted == true }
+}
+
+pub fn Round.draft(self) -> Draft {
+  Draft { level: @bill.label(), pegs: @wound.wound_pegs(), was_hinted: @was_hinted }
+}
+
+// Saving a round and taking it up again never sheds its hint, or brings back another winding.
+pub proof fn comes_back_as_it_was(left: Round, bill: Bill, is_level_hinted: Bool) {
+  claim if Round.new(bill, is_level_hinted, left.draft()) returns back {
+    (back.was_hinted or not left.was_hinted)
+      and (back.wound.joints.size == 1
+        or (bill == left.bill and back.wound.wound_pegs() == left.wound.wound_pegs()))
+  }
 }
 
 // Pulls the string to a free peg, or takes it back to one that it's already round. Every move comes

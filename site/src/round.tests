@@ -1,4 +1,6 @@
+import json
 import ./programme { LevelNumber }
+import ./samples { at }
 
 type Move =
   | choose(peg: u8)
@@ -27,7 +29,7 @@ test "no move disturbs a bite, and the count has every sausage" (
   moves: List<Move>,
 ) {
   set_time_limit(2m)
-  var round = Round(:level(number), false)
+  var round = Round(:level(number), false, none)
   for move in moves {
     before = copy round
     make(edit round, move)
@@ -37,4 +39,53 @@ test "no move disturbs a bite, and the count has every sausage" (
       expect tally.pieces.flat_map(piece => piece.links) == round.level.start().board.links
     }
   }
+}
+
+test "any winding comes back from its draft's text, joint for joint" (
+  number: LevelNumber,
+  choices: List<u8>,
+) {
+  var round = Round(:level(number), false, none)
+  for choice in choices {
+    longer = round.wound.extensions()
+    if longer.is_empty() { break }
+    round.choose(longer[Int(choice) % longer.size].tip())
+    draft = json.decode<Draft>(json.encode(round.draft()))
+    expect Round(:level(number), false, draft) == round
+  }
+}
+
+test "a draft that can't be wound whole starts at the hook, and keeps its hint" {
+  (hook, near, far) = (at(2, 2), at(6, 2), at(10, 2))
+  whole = Round(:level(2), false, Draft { level: "Level 2", pegs: [hook, near], was_hinted: false })
+  expect whole.wound.laid_count() == 2
+  unlawful: List<List<Spot>> = [
+    [],
+    [near, far],
+    [hook, near, at(8, 2)],
+    [hook, near, hook],
+    [hook, near, near],
+    [hook, far],
+    [hook, at(7, -1)],
+    [hook, near, far, at(7, -1), at(11, -1)],
+    [hook, at(Int.max_value(), -Int.max_value())],
+  ]
+  for pegs in unlawful {
+    round = Round(:level(2), false, Draft { level: "Level 2", pegs, was_hinted: true })
+    expect round.wound.laid_count() == 0 and round.was_hinted
+  }
+}
+
+test "another level's draft isn't taken up, even where it could be wound" {
+  draft = Draft { level: "Encore 2", pegs: [at(2, 2), at(6, 2)], was_hinted: false }
+  expect Round(:level(2), false, draft).wound.laid_count() == 0
+}
+
+// Players' browsers hold this text.
+test "a draft from the first version that kept them still opens" {
+  draft = json.decode<Draft>(
+    `{"level":"Level 1","pegs":[{"column":4,"row":2},{"column":8,"row":-2}],"was_hinted":true}`
+  )
+  round = Round(:level(1), false, draft)
+  expect round.wound.wound_pegs() == [at(4, 2), at(8, -2)] and round.was_hinted
 }

@@ -85,6 +85,7 @@ pub fn Winding.wind_to(edit self, peg: Spot) {
   claim succeeds == is_lawful_pull(old self, peg)
   claim if fails snag { is_true_snag(snag, old self, peg) }
   claim if succeeds { goes_on_to(old self, peg, self) }
+  claim if succeeds { @wound_pegs() == old @wound_pegs() + [peg] }
 
   claim identical(@board, old @board)
   claim if fails { identical(self, old self) }
@@ -109,6 +110,20 @@ pub fn Winding.wound_to(self, peg: Spot) -> Winding? {
   var longer = copy self
   longer.wind_to(peg) catch _ { return none }
   longer
+}
+
+// The winding that goes round just these pegs, from the hook on. It's none if any pull is refused.
+pub fn Winding.round_pegs(board: Board, pegs: [Spot]) -> Winding? {
+  claim never panics
+  claim if result is some(made) { made.board == board and made.wound_pegs() == pegs }
+
+  if pegs.first() != board.hook { return none }
+  var wound = Winding(board)
+  for peg in pegs[1..] {
+    wound.wind_to(peg) catch _ { return none }
+  }
+
+  wound
 }
 
 // The next peg from the tip along a heading, whether or not the string can go there.
