@@ -26,9 +26,9 @@ pub var round = begin_visit(@wanted_bill)
 pub live tally = @round.tally()
 
 fn begin_visit(bill: Bill) -> Round {
-  claim memory.is_hinted(bill) returned result.was_hinted
+  claim result.was_hinted or memory.is_hinted(bill) returned false
 
-  Round(bill, memory.is_hinted(bill), none)
+  Round(bill, memory.is_hinted(bill), memory.kept_draft(bill))
 }
 
 task follow_address {
@@ -58,7 +58,9 @@ pub fn run(control: Control) {
   }
 
   laid = @round.wound.laid_count()
-  if laid != laid_before { sounds.pluck(laid) }
+  if laid == laid_before { return }
+  memory.keep_move(@round)
+  sounds.pluck(laid)
 }
 
 fn give_hint() {

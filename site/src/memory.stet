@@ -1,9 +1,12 @@
-// What the browser remembers of a level until it's next won.
+// What the browser remembers of a level until it's next won: its hint and its winding.
 //
 // Each thing has a key of its own, apart from the wins. So saving one never rewrites another, even
 // if two tabs save at the same moment.
+import json
 import storage
+import ./draft { Draft }
 import ./programme { Bill }
+import ./round { Round }
 
 const key_prefix = "unfinished/"
 
@@ -33,10 +36,23 @@ fn store(name: Str, text: Str?) {
 }
 
 fn hint_name(bill: Bill) -> Text { "hint/{bill.label()}" }
+fn draft_name(bill: Bill) -> Text { "winding/{bill.label()}" }
 
 // Any text counts, so a damaged one doesn't give a star away.
 pub fn is_hinted(bill: Bill) -> Bool { recall(hint_name(bill)) is not none }
 
 pub fn keep_hint(bill: Bill) { store(hint_name(bill), "true") }
 
-pub fn forget(bill: Bill) { store(hint_name(bill), none) }
+pub fn kept_draft(bill: Bill) -> Draft? { json.try_decode<Draft>(try recall(draft_name(bill))) }
+
+pub fn keep_move(moved: Round) {
+  // A win may have cleared the level's hint since this visit had it.
+  if moved.was_hinted { keep_hint(moved.bill) }
+  is_at_hook = moved.wound.laid_count() == 0
+  store(draft_name(moved.bill), if is_at_hook { none } else { json.encode(moved.draft()) })
+}
+
+pub fn forget(bill: Bill) {
+  store(draft_name(bill), none)
+  store(hint_name(bill), none)
+}

@@ -1,6 +1,7 @@
 // What the page remembers of a level between visits.
-import test_tabs { BrowserTab, open_tab, role }
+import test_tabs { BrowserTab, css, open_tab, role, wait }
 import ./playing { award, bite_and_wait, go_to_level, press_pegs, remark, wound_count }
+import ./programme
 import ./samples { at }
 
 with test_tabs
@@ -11,6 +12,8 @@ fn win_first_level(tab: BrowserTab) {
   press_pegs(tab, [at(8, -2), at(12, 2)])
   bite_and_wait(tab)
 }
+
+fn coil(tab: BrowserTab) -> Text { tab.texts(css(".coiled")).join("") }
 
 test "a hint counts through a reload and another level, until its level is won" {
   tab = open_tab("/?level=1")
@@ -70,4 +73,124 @@ test "How to play says how a star is lost and won again" {
   tab.click("How to play")
   expect tab.has_text(role(:dialog), "A hint loses you that star until you've won the level")
   expect tab.has_text(role(:dialog), "come back to the level and solve it with no hint")
+}
+
+test "a winding that's moved after a hinted win is kept, with its hint" {
+  tab = open_tab("/?level=1")
+  tab.click("Hint")
+  win_first_level(tab)
+  tab.click("See my winding")
+  tab.click("Unwind")
+  tab.reload()
+  expect wound_count(tab) == 1
+  expect tab.attribute("Peg 2 above the line, hole 5", "aria-pressed") == "true"
+  press_pegs(tab, [at(12, 2)])
+  bite_and_wait(tab)
+  expect remark(tab) == plain_win and award(tab, 1) == :tick
+}
+
+test "each level keeps its winding through a miss, a reload and Back, until Start over" {
+  tab = open_tab("/?level=18")
+  pegs = [
+    "Peg 2 below the line, hole 5",
+    "Peg 1 below the line, hole 5",
+    "Peg 2 above the line, hole 4",
+    "Peg 2 below the line, hole 2",
+  ]
+  for peg in pegs { tab.press_in(peg, "enter") }
+  before = tab.screen()
+  tab.click("Bite!")
+  wait(1s)
+  tab.reload()
+  expect tab.screen() == before and wound_count(tab) == 4 and coil(tab) == "+17 in the coil"
+  expect pegs.all(peg => tab.attribute(peg, "aria-pressed") == "true")
+  expect tab.count(css("#stage.winding")) == 1 and remark(tab) == programme.scripts[17].patter
+
+  go_to_level(tab, 2)
+  tab.press_in("Peg 1 above the line, hole 3", "enter")
+  tab.back()
+  expect tab.screen() == before
+  tab.click("Unwind")
+  expect coil(tab) == "+21 in the coil"
+  tab.click("Start over")
+  tab.reload()
+  expect coil(tab) == "27 in the coil"
+  go_to_level(tab, 2)
+  expect wound_count(tab) == 1 and coil(tab) == "+4 in the coil"
+}
+
+test "an encore keeps its winding and its hint apart from the level of its number" {
+  tab = open_tab("/?encore=1")
+  answer = programme.Bill.encore(1).level_to_play().known_winding.wound_pegs()
+  tab.click("Hint")
+  press_pegs(tab, answer[..3])
+  tab.visit("/?level=1")
+  win_first_level(tab)
+  expect award(tab, 1) == :star
+  tab.visit("/?encore=1")
+  expect wound_count(tab) == 2
+  press_pegs(tab, answer[3..])
+  bite_and_wait(tab)
+  expect remark(tab) == plain_win
+}
+
+const first_draft_key = "unfinished/winding/Level 1"
+
+test "a winding that can't be wound starts at the hook, and nothing else is lost" {
+  tab = open_tab("/?level=2")
+  press_pegs(tab, [at(5, -1), at(7, -1), at(10, 2)])
+  bite_and_wait(tab)
+  tab.click("See my winding")
+  tab.click("Unwind")
+  go_to_level(tab, 1)
+  press_pegs(tab, [at(8, -2)])
+  tab.click("Hint")
+  kept = tab.stored(:local, first_draft_key) else panic("the winding was just made")
+  damaged = each(kept.replace(`"column":8`, `"column":6`), kept.first_bytes(kept.size - 9), "")
+  tab.store(:local, first_draft_key, damaged)
+  tab.reload()
+  expect wound_count(tab) == 0
+  win_first_level(tab)
+  expect award(tab, 1) == :tick and award(tab, 2) == :star
+  go_to_level(tab, 2)
+  expect wound_count(tab) == 2
+}
+
+test "with storage full, a winding lasts in its tab, and a reload finds the last that fitted" {
+  tab = open_tab("/?level=2")
+  press_pegs(tab, [at(5, -1)])
+  tab.set_storage_full(true)
+  press_pegs(tab, [at(7, -1)])
+  go_to_level(tab, 1)
+  tab.back()
+  expect wound_count(tab) == 2 and not tab.has_text(css("body"), "couldn't be saved")
+  tab.reload()
+  expect wound_count(tab) == 1
+}
+
+test "a winding that didn't fit gives way to another tab's later move" {
+  (first, second) = (open_tab("/?level=2"), open_tab("/?level=2"))
+  first.set_storage_full(true)
+  press_pegs(first, [at(5, -1), at(7, -1)])
+  first.set_storage_full(false)
+  press_pegs(second, [at(6, 2)])
+  expect wound_count(first) == 2
+  go_to_level(first, 1)
+  first.back()
+  expect wound_count(first) == 1
+}
+
+test "a hinted winding that didn't fit stays hinted, though another tab wins its level" {
+  (first, second) = (open_tab("/?level=1"), open_tab("/?level=1"))
+  win_first_level(second)
+  second.click("See my winding")
+  first.click("Hint")
+  first.set_storage_full(true)
+  press_pegs(first, [at(8, -2), at(12, 2)])
+  go_to_level(first, 2)
+  first.set_storage_full(false)
+  bite_and_wait(second)
+  first.back()
+  bite_and_wait(first)
+  expect remark(first) == plain_win
 }

@@ -1,9 +1,10 @@
 // Checks two tabs against a plain model of what the page should remember.
 import json
 import random
-import test_tabs { BrowserTab, open_blank_tab, open_tab }
+import test_tabs { BrowserTab, css, open_blank_tab, open_tab }
 import ./grid { Spot }
-import ./playing { bite_and_wait, go_to_level, press_pegs, remark }
+import ./playing { bite_and_wait, go_to_level, press_pegs, remark, wound_count }
+import ./programme
 import ./progress { Progress }
 import ./samples { at }
 
@@ -14,16 +15,30 @@ const answers: List<List<Spot>> = [[at(8, -2), at(12, 2)], [at(5, -1), at(7, -1)
 
 type Step = hint | wind | unwind | start_over | bite | win | reload | change_level
 
-data Memory { is_hinted: Bool = false, is_won: Bool = false, has_star: Bool = false }
+data Memory {
+  wound: Int = 0,
+  is_hinted: Bool = false,
+  is_won: Bool = false,
+  has_star: Bool = false,
+}
+
 data Visit { level: Int, wound: Int = 0, is_hinted: Bool = false }
 
-fn begin_visit(level: Int, memory: Memory) -> Visit { Visit { level, is_hinted: memory.is_hinted } }
+fn begin_visit(tab: BrowserTab, level: Int, memory: Memory) -> Visit {
+  expect remark(tab) == programme.scripts[level - 1].patter and tab.count(css(".hint")) == 0
+  Visit { level, wound: memory.wound, is_hinted: memory.is_hinted }
+}
 
-fn move_string(wound: Int, edit visit: Visit) { visit.wound = wound }
+fn move_string(wound: Int, edit visit: Visit, edit memory: Memory) {
+  if wound == visit.wound { return }
+  visit.wound = wound
+  memory.wound = wound
+  if visit.is_hinted { memory.is_hinted = true }
+}
 
-fn wind_on(tab: BrowserTab, wound: Int, edit visit: Visit) {
+fn wind_on(tab: BrowserTab, wound: Int, edit visit: Visit, edit memory: Memory) {
   press_pegs(tab, answers[visit.level - 1][visit.wound..wound])
-  move_string(wound, edit visit)
+  move_string(wound, edit visit, edit memory)
 }
 
 fn bite(tab: BrowserTab, edit visit: Visit, edit memory: Memory) {
@@ -45,32 +60,32 @@ fn take_step(tab: BrowserTab, step: Step, edit visit: Visit, edit memories: List
       visit.is_hinted = true
       memory.is_hinted = true
     }
-    :wind => wind_on(tab, min(visit.wound + 1, answer_size), edit visit)
+    :wind => wind_on(tab, min(visit.wound + 1, answer_size), edit visit, edit memory)
     :unwind => {
       tab.press("u")
-      move_string(max(visit.wound - 1, 0), edit visit)
+      move_string(max(visit.wound - 1, 0), edit visit, edit memory)
     }
     :start_over => {
       tab.press("r")
-      move_string(0, edit visit)
+      move_string(0, edit visit, edit memory)
     }
     :bite => bite(tab, edit visit, edit memory)
     :win => {
-      wind_on(tab, answer_size, edit visit)
+      wind_on(tab, answer_size, edit visit, edit memory)
       bite(tab, edit visit, edit memory)
     }
     :reload => {
       tab.reload()
-      visit = begin_visit(level, memory)
+      visit = begin_visit(tab, level, memory)
     }
     :change_level => {
       go_to_level(tab, 3 - level)
-      visit = begin_visit(3 - level, memories[2 - level])
+      visit = begin_visit(tab, 3 - level, memories[2 - level])
     }
   }
 }
 
-test "through moves, reloads, levels and tabs, a star goes to just the wins that had no hint" {
+test "through reloads, levels and tabs, windings come back, and only unhinted wins get stars" {
   set_time_limit(3m)
   var rng = random.new(each(0..8))
   first = open_blank_tab()
@@ -83,6 +98,7 @@ test "through moves, reloads, levels and tabs, a star goes to just the wins that
   for _ in 0..60 {
     (which, step) = (rng.below(2), Step.all[rng.below(Step.all.size)])
     take_step(tabs[which], step, edit visits[which], edit memories)
+    for i, tab in tabs { expect wound_count(tab) == visits[i].wound }
     saved = json.decode<Progress>(first.stored(:local, "progress") else "\{}")
     for i, memory in memories {
       expect saved.solved.has("Level {i + 1}") == memory.is_won
