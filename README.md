@@ -33,6 +33,7 @@ The brief is in SPEC.md. It leaves these open, and the owner or the page has dec
 - An encore's link always opens the same level. That depends on solver.stet and the rules, as well as on encore.stet.
 - If the browser's storage is full, the game goes on. Every win that can't be saved says so while its applause is showing, whatever was dismissed before. The win is saved with that tab's next one that fits, along with whatever other tabs have saved, and is lost if the page is reloaded first. If another tab has meanwhile saved something that this version can't keep, this one saves no more until it's reloaded.
 - **With storage full, a winding or a hint that doesn't fit lasts only in its tab, until a reload.** No notice says so. After the reload the level has whatever last fitted, so such a hint no longer counts.
+- A win comes first. If it only fits without some windings or hints, they give up their room, windings first, and count as not having fitted. A win clears its own level's winding and hint even if it can't be saved.
 
 ### What must always hold
 

@@ -20,13 +20,14 @@ claim never uses solver.solutions except [Round.ask_for_hint, encore.invent]
 claim never uses Round.ask_for_hint except [game.give_hint]
 claim never uses Round.new except [game.begin_visit]
 claim never uses memory.forget except [game.save_win]
+claim never uses memory.lend_room except [game.save_win]
 
 // No move costs a star but Hint, though a bite counts another tab's.
 claim never uses Round.count_hint except [game.take_bite]
 
 // A win is only saved at a bite, which save_win requires to be exact.
 claim never uses game.save_win except [game.take_bite]
-claim never uses Storage.set except [game.save_win, memory.store, sounds.toggle]
+claim never uses Storage.set except [game.save_win, memory.write, sounds.toggle]
 
 view Page() {
   var listener = shortcuts.Listener()

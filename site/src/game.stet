@@ -4,11 +4,9 @@ import storage
 import ./controls { Control }
 import ./memory
 import ./programme { Bill }
-import ./progress { Progress, read_whole }
+import ./progress { Progress, read_whole, save_key }
 import ./round { Round, is_won }
 import ./sounds
-
-const save_key = "progress"
 
 live saved = storage.slot(save_key, Progress {})
 pub live progress = @saved.value
@@ -96,6 +94,13 @@ fn save_win(won: Round) {
   proved require is_won(won)
 
   memory.forget(won.bill)
+  try_to_save(won)
+  if @saved.has_failed { memory.lend_room(() => try_to_save(won)) }
+}
+
+fn try_to_save(won: Round) {
+  proved require is_won(won)
+
   @saved.change(it => it.record_win(won))
   if @saved.has_failed { save_with_other_tabs_wins() }
 }

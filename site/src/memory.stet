@@ -6,6 +6,7 @@ import json
 import storage
 import ./draft { Draft }
 import ./programme { Bill }
+import ./progress
 import ./round { Round }
 
 const key_prefix = "unfinished/"
@@ -23,12 +24,19 @@ fn drop_overtaken() {
 
 fn stored(name: Str) -> Text? { Storage.get(:local, "{key_prefix}{name}") }
 
+fn write(name: Str, text: Str?) -> Bool {
+  // A winding or a hint is never written over the wins.
+  claim before Storage.set(_, key, _) { key != progress.save_key }
+
+  Storage.set(:local, "{key_prefix}{name}", text)
+}
+
 fn recall(name: Str) -> Text? {
   if @unsaved.get(name) is some(it) { it.text } else { stored(name) }
 }
 
 fn store(name: Str, text: Str?) {
-  if Storage.set(:local, "{key_prefix}{name}", text) {
+  if write(name, text) {
     _ = @unsaved.swap_remove(name)
   } else {
     @unsaved[name] = Unsaved { text, in_place_of: stored(name) }
@@ -55,4 +63,24 @@ pub fn keep_move(moved: Round) {
 pub fn forget(bill: Bill) {
   store(draft_name(bill), none)
   store(hint_name(bill), none)
+}
+
+// Takes everything out of storage while a win is saved, and then puts back what fits. The keys are
+// sorted, so the hints go back before the windings.
+pub fn lend_room(save_win: fn()) {
+  var lent = List<(Text, Text)>()
+  for key in Storage.keys(:local) {
+    name = key.strip_prefix(key_prefix) else continue
+    text = stored(name) else continue
+
+    // A browser that refuses even an empty text would never take this one back.
+    if write(name, "") and write(name, none) { lent.push((name, text)) }
+  }
+
+  save_win()
+  for (name, text) in lent {
+    if write(name, text) { continue }
+    newest = if @unsaved.get(name) is some(it) { it.text } else { text }
+    @unsaved[name] = Unsaved { text: newest, in_place_of: none }
+  }
 }

@@ -3,6 +3,8 @@ import json { Json }
 import ./programme { Bill }
 import ./round { Round, is_won }
 
+pub const save_key = "progress"
+
 // A star is for solving a level without a hint.
 pub data Progress { solved: Set<Text> = Set(), starred: Set<Text> = Set() }
 pub Progress is Json

@@ -1,6 +1,8 @@
 // What the page remembers of a level between visits.
 import test_tabs { BrowserTab, css, open_tab, role, wait }
-import ./playing { award, bite_and_wait, go_to_level, press_pegs, remark, wound_count }
+import ./playing {
+  Award, award, bite_and_wait, go_to_level, press_pegs, remark, warns_of_unsaved_win, wound_count,
+}
 import ./programme
 import ./samples { at }
 
@@ -193,4 +195,69 @@ test "a hinted winding that didn't fit stays hinted, though another tab wins its
   first.back()
   bite_and_wait(first)
   expect remark(first) == plain_win
+}
+
+// Chromium lets a site store this many characters, counting its keys.
+const quota = 5 * 1024 * 1024
+
+fn leave_room(tab: BrowserTab, room: Int) {
+  tab.store(:local, "filler", "")
+  used = tab.stored_keys(:local).sum(key => Int(key.size) + (tab.stored(:local, key) else "").size)
+  tab.store(:local, "filler", "x".repeat(quota - used - room))
+}
+
+// Level 2 is left with a hint and a winding, which may take the last of the room.
+fn win_after_leaving_second_level(room: Int) -> BrowserTab {
+  tab = open_tab("/?level=2")
+  leave_room(tab, room)
+  tab.click("Hint")
+  press_pegs(tab, [at(5, -1), at(7, -1)])
+  go_to_level(tab, 1)
+  win_first_level(tab)
+  tab
+}
+
+test "a win is saved whenever it would have fitted without the windings and hints" {
+  set_time_limit(2m)
+  needed = `progress{"solved":["Level 1"],"starred":["Level 1"]}`.size
+  room = each(needed - 1, needed, 150, 180, 400)
+
+  // A slot stores a note of its own that tests can't see, so only a plain win shows what fits.
+  plain = open_tab("/?level=1", browser: "another")
+  press_pegs(plain, [at(8, -2), at(12, 2)])
+  plain.store(:local, first_draft_key, none)
+  leave_room(plain, room)
+  bite_and_wait(plain)
+  is_saved = plain.stored(:local, "progress") is not none
+  expect room == 150 or is_saved == (room >= needed)
+
+  tab = win_after_leaving_second_level(room)
+  expect warns_of_unsaved_win(tab) == not is_saved and tab.is_visible("Dismiss") == not is_saved
+
+  // Whatever gave up its room lasts in this tab.
+  go_to_level(tab, 2)
+  expect wound_count(tab) == 2
+  tab.visit("/?level=3")
+  expect award(tab, 1) == if is_saved { Award.star } else { Award.no_award }
+}
+
+test "a winding gives up its room to a win before a hint does" {
+  tab = win_after_leaving_second_level(210)
+  tab.visit("/?level=2")
+  expect wound_count(tab) == 0
+  press_pegs(tab, [at(5, -1), at(7, -1), at(10, 2)])
+  bite_and_wait(tab)
+  expect remark(tab) == plain_win
+}
+
+test "a win that can't be saved at all leaves the other levels' windings and hints stored" {
+  tab = open_tab("/?level=2")
+  tab.click("Hint")
+  press_pegs(tab, [at(5, -1), at(7, -1)])
+  go_to_level(tab, 1)
+  tab.set_storage_full(true)
+  win_first_level(tab)
+  expect warns_of_unsaved_win(tab)
+  tab.visit("/?level=2")
+  expect wound_count(tab) == 2 and tab.stored(:local, "unfinished/hint/Level 2") is not none
 }
