@@ -49,15 +49,29 @@ body { background: var(--night); }
 
 /* The dialogs are posters for the show. */
 dialog.poster {
+  --inset: 1.5rem;
   width: min(54rem, 100vw - 1.5rem);
   max-width: none;
+  padding: var(--inset);
+  scroll-padding-top: 4rem;
   border: 0;
   border-top: 14px solid var(--red);
   background: var(--cream);
   color: var(--ink);
 }
 
-.poster > header { display: flex; align-items: center; justify-content: space-between; }
+/* Close stays in sight, however many encores there are to scroll through. */
+.poster > header {
+  position: sticky;
+  top: calc(0.5rem - var(--inset));
+  z-index: 1;
+  display: flex;
+  align-items: center;
+  justify-content: space-between;
+  background: var(--cream);
+  box-shadow: 0 0 0 0.5rem var(--cream);
+}
+
 .poster h2 { margin: 0; font: 700 1.7rem var(--font-heading); }
 .poster h3 { margin: 0 0 0.2rem; color: var(--red); font: 700 1.1rem var(--font-heading); }
 .poster :is(button, a):focus-visible { outline-color: var(--blue); }

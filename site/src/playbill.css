@@ -24,4 +24,4 @@ section { display: grid; align-content: start; gap: 0.3rem; }
 
 .encores { margin-top: 1.1rem; }
 .encores p { margin: 0; }
-.encores .entry { justify-self: start; padding-inline: 1.5rem; }
+.entries { display: grid; grid-template-columns: repeat(auto-fill, minmax(8.5rem, 1fr)); gap: 0.3rem; }

@@ -23,14 +23,17 @@ pub view Playbill(on.close) {
 }
 
 view Encores(on.choose) {
-  live next = game.progress.first_unsolved(:encore(1))
-
   <section class="encores">
     <h3>"Encores"</h3>
     <p>
       "The butcher makes these up as he goes. To set a friend the same one, send them its link."
     </p>
-    <Entry bill={@next} on.choose={on.choose()}>{@next.label()}</Entry>
+    <div class="entries">
+      for number in game.progress.listed_encores() {
+        bill = Bill.encore(number)
+        <Entry bill={bill} on.choose={on.choose()}>{bill.label()}</Entry>
+      }
+    </div>
   </section>
 }
 

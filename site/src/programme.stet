@@ -43,6 +43,13 @@ pub fn Bill.label(self) -> Text {
   }
 }
 
+pub fn read_encore_label(label: Str) -> EncoreNumber? {
+  claim every number: EncoreNumber { (result == number) == (label == Bill.encore(number).label()) }
+
+  number = try EncoreNumber.of(try (try label.strip_prefix("Encore ")).to_int())
+  if Bill.encore(number).label() == label { number } else { none }
+}
+
 pub fn Bill.address(self) -> Href {
   match self {
     :level(number) => "?level={number}"

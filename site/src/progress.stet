@@ -1,6 +1,6 @@
 // Which levels the player has solved. This is saved in the browser.
 import json { Json }
-import ./programme { Bill }
+import ./programme { Bill, EncoreNumber }
 import ./round { Round, is_won }
 
 pub const save_key = "progress"
@@ -57,4 +57,29 @@ pub fn Progress.first_unsolved(self, from: Bill) -> Bill {
   }
 
   bill
+}
+
+// The encores for the programme: each that's been won and the first that hasn't, in order.
+pub fn Progress.listed_encores(self) -> List<EncoreNumber> {
+  claim every number: EncoreNumber {
+    result.has(number)
+      == (@has_solved(:encore(number)) or @first_unsolved(:encore(1)) == :encore(number))
+  }
+
+  claim every i in 1..result.size { result[i - 1] < result[i] }
+
+  var numbers = Set<EncoreNumber>()
+  next = @first_unsolved(:encore(1))
+  if next is :encore(number) { numbers.add(number) }
+  for label in @solved {
+    invariant every other: EncoreNumber {
+      bill = Bill.encore(other)
+      numbers.has(other) == (bill == next or (@has_solved(bill) and not _rest.has(bill.label())))
+    }
+
+    number = programme.read_encore_label(label) else continue
+    numbers.add(number)
+  }
+
+  numbers.into_list().sorted()
 }

@@ -17,3 +17,13 @@ test "the game picks up at the first gap, and then goes on to the encores" {
   progress.solved.add("Level 11")
   expect progress.first_unsolved(:level(1)) == :encore(2)
 }
+
+test "an encore is listed once, and only for the label that it's saved under" {
+  expect Progress {}.listed_encores() == [1]
+  odd = ["Encore 02", "Encore +3", "Encore 0", "Encore -4", "Encore 1000000", "Encore", "Level 5"]
+  progress = Progress {
+    solved: Set.of(odd.map(label => Text(label)) + ["Encore 999999", "Encore 2"]),
+  }
+
+  expect progress.listed_encores() == [1, 2, 999_999]
+}
