@@ -16,6 +16,10 @@ import ./sounds
 claim never uses solver.hint except [Round.ask_for_hint]
 claim never uses solver.solutions except [Round.ask_for_hint, encore.invent]
 
+// A fresh round would forget a hinted win, so one only begins as the page opens or its address
+// changes.
+claim never uses Round.new except [game.opening_round, game.follow_address]
+
 // Every hint is remembered, every round begins with its level's, and only a win forgets one.
 claim never uses Round.ask_for_hint except [game.give_hint]
 claim never uses Round.new except [game.begin_visit]

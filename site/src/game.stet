@@ -20,8 +20,10 @@ var opening_bill = @progress.first_unsolved(:level(1))
 live wanted_bill =
   programme.read_bill(router.query("level"), router.query("encore")) else @opening_bill
 
-pub var round = begin_visit(@wanted_bill)
+pub var round = opening_round()
 pub live tally = @round.tally()
+
+fn opening_round() -> Round { begin_visit(@wanted_bill) }
 
 fn begin_visit(bill: Bill) -> Round {
   claim result.was_hinted or memory.is_hinted(bill) returned false

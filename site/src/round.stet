@@ -49,7 +49,7 @@ pub fn Round.new(bill: Bill, is_level_hinted: Bool, draft: Draft?) -> Round {
   level = bill.level_to_play()
   var wound = level.start()
   if draft is some(kept) and kept.level == bill.label() {
-    wound = Winding.round_pegs(wound.board, kept.pegs) else wound
+    wound = Winding.through(wound.board, kept.pegs) else wound
   }
 
   Round { bill, wound, level, was_hinted: is_level_hinted or draft?.was_hinted == true }

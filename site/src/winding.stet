@@ -113,7 +113,7 @@ pub fn Winding.wound_to(self, peg: Spot) -> Winding? {
 }
 
 // The winding that goes round just these pegs, from the hook on. It's none if any pull is refused.
-pub fn Winding.round_pegs(board: Board, pegs: [Spot]) -> Winding? {
+pub fn Winding.through(board: Board, pegs: [Spot]) -> Winding? {
   claim never panics
   claim if result is some(made) { made.board == board and made.wound_pegs() == pegs }
 
