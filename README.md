@@ -24,7 +24,7 @@ The brief is in SPEC.md. It leaves these open, and the owner or the page has dec
 - A hint counts against its level until that level is next won, through reloads, other levels, closing the page, misses and **Start over**. It counts in every tab, even one that was already open on that level. "Level" includes an encore.
 - A visit begins on a reload, or on going to another level. Once a level is won, a later visit starts clean and can earn the star. A visit that asked for a hint, began with one or made a hinted win stays hinted, so **See my winding** and a second bite earn none. A star that's held is never lost.
 - Each level keeps its own winding, as it was after the last move. On the player's return it's on the pegs, unbitten, with the usual patter and no hint arrow, and **Unwind** goes back through it. A miss keeps it, and **Start over** empties it.
-- A win clears the winding, though **See my winding** still shows it. If the player then moves the string, that winding is kept, and so is the visit's hint, if it had one.
+- A win clears the winding, though **See my winding** still shows it. If the player then moves the string, that winding is kept, and so is the visit's hint, if it had one. That hint counts against the level again, in every tab.
 - With two tabs on one level, the latest move is the one that's kept. A hint, a miss and a refused pull aren't moves. A string never moves because of another tab, and tabs on different levels never erase each other's windings or hints.
 - If a kept winding can't be wound on its level, that level starts at the hook. Its hint, the other windings, and all wins and stars stay.
 - The programme lists each won encore with its tick or star, along with the first unsolved one, in numerical order.
@@ -51,16 +51,20 @@ These hold for every board, string and list of orders.
 - **The bite** (bite.stet) breaks the string at every joint that crosses the line, and nowhere else. No piece is left on both sides. The pieces together contain every sausage, in its original order.
 - **The orders** (orders.stet, serving.stet) are only given pieces of the right length and contents, and no piece fills two. No other way of handing out the pieces would fill more. A bite counts as exact just when there's a way to fill them all with nothing left over.
 - **Every level has a known winding** (level.stet), whose bite is exact. That's checked whenever a level is made, and the proof is that none can be made without the check.
-- **A hint** (solver.stet, round.stet, app.stet) says to bite just when the winding solves the level. The page only reaches the search by asking a round for a hint, which that round counts, or by having an encore made. No move forgets a hint, and no other move counts as one. That includes any move that's added later.
-- **A win is recorded** (progress.stet, game.stet, app.stet) only for a round whose bite is exact, under the name of the level that the round is on. Nothing on the page writes to storage but `save_win`, at such a bite, and the sound's switch.
+- **A hint** (solver.stet, round.stet, app.stet) says to bite just when the winding solves the level. The page only reaches the search by asking a round for a hint, which that round counts, or by having an encore made. No move forgets a hint, and no other move counts as one, though a bite may count another tab's. That includes any move that's added later.
+- **Between visits** (game.stet, app.stet), every hint is passed to memory.stet, and a round begins hinted if that says its level is. Only saving a win has it forget a level.
+- **A kept winding** (round.stet, winding.stet) comes back lawful, unbitten and with the usual patter, whatever was stored. It's either at the hook, or round exactly the stored pegs, and then only on the level that they were stored for. If it was kept from a hinted visit, its round is hinted.
+- **A win is recorded** (progress.stet, game.stet, app.stet) only for a round whose bite is exact, under the name of the level that the round is on. Nothing on the page writes to storage but `save_win`, at such a bite, the sound's switch, and memory.stet, which never writes under the wins' key.
 - **Recording a win** adds a star just when the round had no hint. It never takes away an earlier win or star, or gives one to another level. Merging two tabs' saves keeps every win and star, and adds none.
+- **The list of encores** (progress.stet) has every won encore and the one that `first_unsolved` gives, once each and in numerical order, and no others.
 
 ### Where the proofs stop
 
-- They're about calls that return. Only a pull is proved always to end, and never to panic. So the claims about a round assume that its level gets made.
+- They're about calls that return. Only a pull is proved always to end, and only it and winding kept pegs again are proved never to panic. So the claims about a round assume that its level gets made.
 - They take `Spot.is_hole` as the meaning of a hole. A test draws it out.
 - No claim covers the views, such as which peg or heading a click or a key means, or the words for a snag.
-- A hint is only proved to last as long as its round. The compiler checks that only `opening_round` and `follow_address` begin a round, but when those run is only tested.
+- The proofs stop at storage. That memory.stet gives back what it was given, that every move gets there, and that a winning bite looks for another tab's hint, is only tested. The compiler checks that only `opening_round` and `follow_address` begin a round, but when those run is only tested.
+- A lawful winding that someone writes into storage by hand, under its level's name, can't be told from one that the player made.
 - No claim stops a view from showing a level's known winding, or a hint from a copy of the round. None does.
 - That `save_win` passes the win to `record_win` and on to the browser, that it saves nothing else, and that every exact bite gets there, is only tested.
 - The claim at `save_win` relies on Stet's experimental model of a page.
@@ -72,7 +76,8 @@ These hold for every board, string and list of orders.
 - That the hints' search misses no solution. It's compared with one that tries every winding, on all 18 boards, on a sample of encores, and on levels that are made from random windings.
 - That following the hints leads to a win, and that none leads to a dead end or goes further back than it must.
 - The two refusals that only a key can get: that there's no peg that way, or that it's already wound.
-- Which level the game picks up at, that an existing save keeps its meaning, and what happens when storage is full or damaged, or two tabs save, or both.
+- That a lawful winding does come back, and that hints, windings and stars follow the rules through reloads, other levels and two tabs. A plain model checks that on random runs of steps.
+- Which level the game picks up at, which encore is the first unsolved, that an existing save keeps its meaning, and what happens when storage is full or damaged, or two tabs save, or both. That includes the applause's warning, and giving up room to a win, which is tried against Chromium's real quota.
 - All else that the page shows and does: the drawing, the tickets, the count, clicks, drags, touch, keys, the focus, addresses and small windows.
 
 The sounds are played in the tests, but nothing checks how they sound. The animations were only looked at in still pictures.
@@ -83,9 +88,9 @@ It's all in site/src, where a file's tests and styles have its name.
 
 | Files | What they have |
 |-|-|
-| grid, board, winding, bite, orders, serving, tally, level, round | The rules, with no vars or views |
+| grid, board, winding, bite, orders, serving, tally, level, round, draft | The rules, with no vars or views |
 | acts/, sketch, programme, encore, solver | The levels, drawn as text or made up, and the search for hints |
-| game, progress, controls, sounds | The state, what's saved, the keys and the noises |
+| game, progress, memory, controls, sounds | The state, what's saved, the keys and the noises |
 | layout, words | Where things go on the stage, and what the butcher says |
 | app, show, stage and the rest | The views |
 
