@@ -2,9 +2,9 @@
 
 A puzzle in a Punch and Judy booth. Wind a string of sausages round the pegs, so that the crocodile's one straight bite leaves exactly the pieces that your customers ordered.
 
-Click a ringed peg, or drag the string to it. The string will break wherever it crosses the red line, and the ledge under the stage shows the pieces so far. When they match the orders, press **Bite!** A miss costs nothing. **Hint** starts from your own winding, and a level that's solved without one earns a star. **How to play** lists the keys.
+Click a ringed peg, or drag the string to it. The string will break wherever it crosses the red line, and the ledge under the stage shows the pieces so far, and who'd take each. You can chalk a plan on the slate first. When the pieces match the orders, press **Bite!** A miss costs nothing. **Hint** starts from your own winding, and a level that's solved without one earns a star. **How to play** lists the keys.
 
-There are 18 levels, and then as many made-up encores as you like, each with a link to share. Wins, stars, hints and half-finished windings are saved in the browser.
+There are 18 levels, and then as many made-up encores as you like, each with a link to share. Wins, stars, hints, chalk and half-finished windings are saved in the browser.
 
 The page is HTML and SVG, written in Stet. Stet's pages are experimental, and this one has only been tried in Chromium. It needs Node 22.15 or later to build.
 
@@ -21,6 +21,9 @@ The brief is in SPEC.md. It leaves these open, and the owner or the page has dec
 - The string runs straight from a peg to the next one along the grid. It may cross itself, but uses no peg twice.
 - The string needn't all be wound. What's left hangs in a coil, and stays on the last piece.
 - An order has a length, and may ask for only one flavor, for none of one, or for an exact number of one. A level is won when every order is filled and no piece is left over.
+- Earlier pieces come first. A piece goes unsold only if it can't be sold together with all the sold pieces nearer the hook. That fills as many orders as any other way would.
+- Each piece on the ledge shows who'd take it if he bit now, and that order's ticket shows that it has a piece. One that nobody would take is flagged as unwanted, unless it's the last.
+- The counter draws every piece at the scale of a win on that level. A piece that's too long for its row shrinks alone.
 - A hint counts against its level until that level is next won, through reloads, other levels, closing the page, misses and **Start over**. It counts in every tab, even one that was already open on that level. "Level" includes an encore.
 - A visit begins on a reload, or on going to another level. Once a level is won, a later visit starts clean and can earn the star. A visit that asked for a hint, began with one or made a hinted win stays hinted, so **See my winding** and a second bite earn none. A star that's held is never lost.
 - Each level keeps its own winding, as it was after the last move. On the player's return it's on the pegs, unbitten, with the usual patter and no hint arrow, and **Unwind** goes back through it. A miss keeps it, and **Start over** empties it.
@@ -33,13 +36,30 @@ The brief is in SPEC.md. It leaves these open, and the owner or the page has dec
 - An encore's link always opens the same level. That depends on solver.stet and the rules, as well as on encore.stet.
 - If the browser's storage is full, the game goes on. Every win that can't be saved says so while its applause is showing, whatever was dismissed before. The win is saved with that tab's next one that fits, along with whatever other tabs have saved, and is lost if the page is reloaded first. If another tab has meanwhile saved something that this version can't keep, this one saves no more until it's reloaded.
 - **With storage full, a winding or a hint that doesn't fit lasts only in its tab, until a reload.** No notice says so. After the reload the level has whatever last fitted, so such a hint no longer counts.
-- A win comes first. If it only fits without some windings or hints, they give up their room, windings first, and count as not having fitted. A win clears its own level's winding and hint even if it can't be saved.
+- A win comes first. If it only fits without some chalk, windings or hints, they give up their room, in that order, and count as not having fitted. So if a winding or a hint has to go, all chalk has gone. A win clears its own level's chalk, winding and hint even if it can't be saved.
+
+### Chalk
+
+- Any joint between two sausages can be chalked, and rubbed out. Joint 3 follows the third sausage from the hook. **Wipe chalk** removes every mark.
+- The marks part the whole string into planned pieces, which are handed out and flagged as the ledge's are. With no marks there's no plan.
+- A mark is *ahead* until the string is wound as far as its joint. Then it's *met* if the string would break there, and otherwise *missed*. Met and missed marks show on the stage until he snaps. The page says how many more sausages reach the first mark that's ahead.
+- Chalk never stops a pull or a bite, and hints ignore it. **Unwind**, **Start over** and a miss leave it. It can't be changed from the start of a bite until the string is tied up again.
+- Chalk is no hint, and costs no star. Changing it in a hinted visit keeps that hint, as a move does. It leaves the butcher's remark and a hint's arrow as they are.
+- Each level keeps its chalk, even with the string at the hook. A win clears it, though **See my winding** still shows it.
+- With two tabs on one level, the latest change to the chalk is kept, and wiping it is a change. Chalking never replaces a kept winding, and no tab's marks change because of another tab.
+- A move never replaces kept chalk. It keeps its tab's marks only if a win, in any tab, has cleared the level's chalk and nobody has changed it since.
+- If kept chalk is damaged, or names a joint that the string hasn't got, that level opens with none, and nothing else is lost.
+- With storage full, chalk lasts in its tab until a reload, with no notice.
+- In a window that's at most 700 wide or 600 high, the slate is a panel that **Chalk** opens. What the plan fills and how far off the next mark is stay on the page.
 
 ### What must always hold
 
 - While storage works, no win earns a star if its level was hinted since it was last won, or if its winding was kept from a hinted visit.
 - A winding that comes back is one that the player made on that level, and is lawful, whatever storage holds.
-- Saving a winding or a hint never costs a win or a star.
+- Saving a winding, a hint or chalk never costs a win or a star.
+- The customers shown on the ledge are just those that the bite then serves, with the same pieces.
+- Chalk never changes the string or what a bite does.
+- What the page says of a plan never gives away whether it can be wound.
 
 ## What's proved
 
