@@ -30,7 +30,114 @@ pub fn serve(orders: [Order], pieces: [Piece]) -> List<Int?> {
     }
   }
 
-  best_handout(orders, pieces, [])
+  // A piece goes unsold only if it can't be sold together with all the sold pieces before it.
+  claim every rival: List<Int?> {
+    every piece in 0..pieces.size {
+      if rival.size == orders.size
+          and is_fair(rival, orders, pieces)
+          and rival.has(piece)
+          and (every earlier in 0..piece { rival.has(earlier) or not result.has(earlier) }) {
+        result.has(piece)
+      }
+    }
+  }
+
+  best = best_handout(orders, pieces, [])
+  prove every rival: List<Int?> {
+    if goes_on_from([], rival, orders, pieces) { filled_count(rival) <= filled_count(best) }
+  } by {
+    earliest_fills_most(best, rival, orders, pieces)
+  }
+
+  best
+}
+
+// Whether the first piece that only one of these handouts sells is sold by `handout`.
+fn sells_earlier(handout: [Int?], other: [Int?], piece_count: Size) -> Bool {
+  claim result == any piece in 0..piece_count { gains(handout, other, piece) }
+  claim result == every lost in 0..=piece_count {
+    if lost == piece_count or (other.has(lost) and not handout.has(lost)) {
+      any piece in 0..lost { handout.has(piece) and not other.has(piece) }
+    }
+  }
+
+  for piece in 0..piece_count {
+    invariant every earlier in 0..piece { handout.has(earlier) == other.has(earlier) }
+
+    if handout.has(piece) == other.has(piece) { continue }
+    prove gains(handout, other, piece) == handout.has(piece)
+    return handout.has(piece)
+  }
+
+  false
+}
+
+// Whether `handout` sells a piece that `other` doesn't, and all that `other` sells before it.
+spec fn gains(handout: [Int?], other: [Int?], piece: Int) -> Bool {
+  handout.has(piece)
+    and not other.has(piece)
+    and every earlier in 0..piece { handout.has(earlier) or not other.has(earlier) }
+}
+
+proof fn is_ranking(first: [Int?], second: [Int?], third: [Int?], piece_count: Size) {
+  claim if sells_earlier(first, third, piece_count) {
+    sells_earlier(first, second, piece_count) or sells_earlier(second, third, piece_count)
+  }
+
+  claim not (sells_earlier(first, second, piece_count)
+    and sells_earlier(second, first, piece_count))
+}
+
+// Putting earlier pieces first never costs an order. If a rival fills one that the handout doesn't,
+// that order can be given the rival's piece. The piece has to come from another order, or the
+// handout wasn't the earliest. So the same pieces are sold, in a way that's more like the rival's.
+proof fn earliest_fills_most(handout: [Int?], rival: [Int?], orders: [Order], pieces: [Piece]) {
+  require goes_on_from([], handout, orders, pieces) and goes_on_from([], rival, orders, pieces)
+  require every other: List<Int?> {
+    if goes_on_from([], other, orders, pieces) { not sells_earlier(other, handout, pieces.size) }
+  }
+
+  decreases range_list(0, orders.size).count(i => handout[i] != rival[i])
+  claim filled_count(rival) <= filled_count(handout)
+
+  if range_list(0, orders.size).find_where(i => handout[i] is none and rival[i] is not none)
+      is some(order) {
+    given = handout.with_item_at(order, rival[order])
+    if handout.find(rival[order]) is some(holder) {
+      swapped = given.with_item_at(holder, none)
+      prove goes_on_from([], swapped, orders, pieces)
+      prove every piece in 0..pieces.size { swapped.has(piece) == handout.has(piece) }
+      prove filled_count(swapped) == filled_count(handout)
+      prove not sells_earlier(handout, swapped, pieces.size)
+      prove every other: List<Int?> {
+        sells_earlier(other, handout, pieces.size) or not sells_earlier(other, swapped, pieces.size)
+      } by {
+        is_ranking(other, handout, swapped, pieces.size)
+      }
+
+      earliest_fills_most(swapped, rival, orders, pieces)
+    } else {
+      prove goes_on_from([], given, orders, pieces)
+      prove every piece in 0..pieces.size {
+        given.has(piece) == (handout.has(piece) or rival[order] == piece)
+      }
+
+      prove rival[order] is some(piece)
+        and 0 <= piece < pieces.size
+        and gains(given, handout, piece)
+      prove sells_earlier(given, handout, pieces.size)
+    }
+  } else {
+    fills_no_more(rival, handout)
+  }
+}
+
+proof fn fills_no_more(handout: [Int?], other: [Int?]) {
+  require handout.size == other.size
+  require every i in 0..handout.size { handout[i] is none or other[i] is not none }
+  claim filled_count(handout) <= filled_count(other)
+
+  if handout.size > 0 { fills_no_more(handout[1..], other[1..]) }
 }
 
 // Tries every way to go on from a handout to the first few orders. A level has only a handful.
@@ -39,7 +146,7 @@ fn best_handout(orders: [Order], pieces: [Piece], begun: [Int?]) -> List<Int?> {
   decreases orders.size - begun.size
   claim result.size == orders.size and is_fair(result, orders, pieces)
   claim every rival: List<Int?> {
-    if goes_on_from(begun, rival, orders, pieces) { filled_count(rival) <= filled_count(result) }
+    if goes_on_from(begun, rival, orders, pieces) { not sells_earlier(rival, result, pieces.size) }
   }
 
   order = orders.get(begun.size) else return begun
@@ -50,13 +157,25 @@ fn best_handout(orders: [Order], pieces: [Piece], begun: [Int?]) -> List<Int?> {
     invariant every rival: List<Int?> {
       if goes_on_from(begun, rival, orders, pieces)
           and (rival[begun.size] else pieces.size) >= position {
-        filled_count(rival) <= filled_count(best)
+        not sells_earlier(rival, best, pieces.size)
       }
     }
 
     if begun.has(position) or not order.accepts(pieces[position]) { continue }
     handout = best_handout(orders, pieces, begun + [some(position)])
-    if filled_count(handout) >= filled_count(best) { best = handout }
+    prove every rival: List<Int?> {
+      if sells_earlier(best, handout, pieces.size) {
+        sells_earlier(rival, handout, pieces.size) or not sells_earlier(rival, best, pieces.size)
+      } else {
+        sells_earlier(rival, best, pieces.size) or not sells_earlier(rival, handout, pieces.size)
+      }
+    } by {
+      is_ranking(rival, best, handout, pieces.size)
+      is_ranking(rival, handout, best, pieces.size)
+      is_ranking(best, handout, rival, pieces.size)
+    }
+
+    if not sells_earlier(best, handout, pieces.size) { best = handout }
   }
 
   best

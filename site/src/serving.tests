@@ -1,3 +1,5 @@
+import random
+import ./board { Flavor }
 import ./orders { Wish }
 import ./sketch
 
@@ -40,4 +42,40 @@ test "a bite isn't exact if an order goes unfilled or a piece is left over" {
   expect is_exact([order(2), order(1)], pieces_of("p pp"))
   expect not is_exact([order(2), order(1)], pieces_of("pp pp"))
   expect not is_exact([order(2), order(1)], pieces_of("p pp p"))
+}
+
+test "a later piece isn't sold in place of an earlier one, even if that takes a reshuffle" {
+  orders = [order(3), order(3, wish: :without(:herb)), order(3, wish: :exactly(1, :spicy))]
+  expect serve(orders, pieces_of("spp spp hhb sbs")) == [some(2), some(0), some(1)]
+  expect serve([order(1), order(1, wish: :only(:pork))], pieces_of("p s p")) == [some(1), some(0)]
+}
+
+fn can_sell_all(orders: [Order], pieces: [Piece]) -> Bool {
+  piece = pieces.first() else return true
+  for i, wanted in orders {
+    if wanted.accepts(piece) and can_sell_all(orders[..i] + orders[i + 1..], pieces[1..]) {
+      return true
+    }
+  }
+
+  false
+}
+
+test "going from the hook, each piece is sold if it can be along with those before it" {
+  var rng = random.new(each(0..300))
+  wishes: List<Wish> = [:anything, :only(:pork), :without(:herb), :exactly(1, :spicy)]
+  orders = List.filled_by(rng.below(6), _ => order(1 + rng.below(2), wish: wishes[rng.below(4)]))
+  pieces = List.filled_by(rng.below(10), _ => Piece {
+    start: 0,
+    links: List.filled_by(1 + rng.below(2), _ => Flavor.all[rng.below(3)]),
+  })
+
+  handout = serve(orders, pieces)
+  var sold = List<Piece>()
+  for position, piece in pieces {
+    if can_sell_all(orders, sold + [piece]) { sold.push(piece) } else { continue }
+    expect handout.has(position)
+  }
+
+  expect filled_count(handout) == sold.size
 }
