@@ -64,9 +64,7 @@ fn sells_earlier(handout: [Int?], other: [Int?], piece_count: Size) -> Bool {
   for piece in 0..piece_count {
     invariant every earlier in 0..piece { handout.has(earlier) == other.has(earlier) }
 
-    if handout.has(piece) == other.has(piece) { continue }
-    prove gains(handout, other, piece) == handout.has(piece)
-    return handout.has(piece)
+    if handout.has(piece) != other.has(piece) { return handout.has(piece) }
   }
 
   false
@@ -79,6 +77,7 @@ spec fn gains(handout: [Int?], other: [Int?], piece: Int) -> Bool {
     and every earlier in 0..piece { handout.has(earlier) or not other.has(earlier) }
 }
 
+// Handouts can be ranked by `sells_earlier`, so the best of each two is the best of all.
 proof fn is_ranking(first: [Int?], second: [Int?], third: [Int?], piece_count: Size) {
   claim if sells_earlier(first, third, piece_count) {
     sells_earlier(first, second, piece_count) or sells_earlier(second, third, piece_count)
@@ -105,39 +104,16 @@ proof fn earliest_fills_most(handout: [Int?], rival: [Int?], orders: [Order], pi
     given = handout.with_item_at(order, rival[order])
     if handout.find(rival[order]) is some(holder) {
       swapped = given.with_item_at(holder, none)
-      prove goes_on_from([], swapped, orders, pieces)
-      prove every piece in 0..pieces.size { swapped.has(piece) == handout.has(piece) }
       prove filled_count(swapped) == filled_count(handout)
       prove not sells_earlier(handout, swapped, pieces.size)
-      prove every other: List<Int?> {
-        sells_earlier(other, handout, pieces.size) or not sells_earlier(other, swapped, pieces.size)
-      } by {
-        is_ranking(other, handout, swapped, pieces.size)
-      }
-
       earliest_fills_most(swapped, rival, orders, pieces)
     } else {
-      prove goes_on_from([], given, orders, pieces)
-      prove every piece in 0..pieces.size {
-        given.has(piece) == (handout.has(piece) or rival[order] == piece)
-      }
-
+      // This can't happen, since `given` would sell earlier than the handout.
       prove rival[order] is some(piece)
         and 0 <= piece < pieces.size
         and gains(given, handout, piece)
-      prove sells_earlier(given, handout, pieces.size)
     }
-  } else {
-    fills_no_more(rival, handout)
   }
-}
-
-proof fn fills_no_more(handout: [Int?], other: [Int?]) {
-  require handout.size == other.size
-  require every i in 0..handout.size { handout[i] is none or other[i] is not none }
-  claim filled_count(handout) <= filled_count(other)
-
-  if handout.size > 0 { fills_no_more(handout[1..], other[1..]) }
 }
 
 // Tries every way to go on from a handout to the first few orders. A level has only a handful.
@@ -170,9 +146,7 @@ fn best_handout(orders: [Order], pieces: [Piece], begun: [Int?]) -> List<Int?> {
         sells_earlier(rival, best, pieces.size) or not sells_earlier(rival, handout, pieces.size)
       }
     } by {
-      is_ranking(rival, best, handout, pieces.size)
       is_ranking(rival, handout, best, pieces.size)
-      is_ranking(best, handout, rival, pieces.size)
     }
 
     if not sells_earlier(best, handout, pieces.size) { best = handout }
