@@ -21,6 +21,7 @@ live wanted_bill =
   programme.read_bill(router.query("level"), router.query("encore")) else @opening_bill
 
 pub var round = opening_round()
+pub live forecast = @round.forecast()
 pub live tally = @round.tally()
 
 fn opening_round() -> Round { begin_visit(@wanted_bill) }

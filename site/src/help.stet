@@ -19,7 +19,7 @@ pub view Help(on.close) {
           </li>
           <li>
             <b>"Measure. "</b>
-            "The string will break wherever it crosses the red line. The ledge shows the pieces so far. Whatever is left in the coil stays on the last one."
+            "The string will break wherever it crosses the red line. The ledge shows the pieces so far, and who'd take each if he bit now. Earlier pieces come first, and a flag means that nobody would. Whatever is left in the coil stays on the last one."
           </li>
           <li>
             <b>"Bite. "</b>

@@ -1,24 +1,28 @@
 // The ledge under the stage shows the whole string in a line, parted where a bite would break it.
-import ./bite { Piece, bite }
+import ./bite { Piece }
+import ./buyer { Buyer }
 import ./sausage { Sausage }
+import ./tally { Tally }
 import ./winding { Winding }
 
 // On a phone, a longer string than this has to zigzag to fit.
 const most_in_a_line = 19
 
-pub view Ledge(wound: Winding) {
+pub view Ledge(wound: Winding, forecast: Tally) {
   <ol
     class="ledge"
     class.long={wound.board.links.size > most_in_a_line}
     aria-label="The pieces that a bite would leave"
   >
-    for piece in bite(wound) key piece.start {
-      <Portion piece={piece} laid_count={wound.laid_count()}/>
+    for i, piece in forecast.pieces key piece.start {
+      <Portion piece={piece} laid_count={wound.laid_count()}>
+        <Buyer tally={forecast} piece={i}/>
+      </Portion>
     }
   </ol>
 }
 
-view Portion(piece: Piece, laid_count: Int) {
+view Portion(piece: Piece, laid_count: Int, children: view()) {
   live size = piece.links.size
   live wound_size = min(@size, laid_count - piece.start)
 
@@ -40,5 +44,6 @@ view Portion(piece: Piece, laid_count: Int) {
         </span>
       }
     </div>
+    <div class="taker">children()</div>
   </li>
 }

@@ -82,3 +82,10 @@ pub fn award(tab: BrowserTab, number: Int) -> Award {
     else => :star
   }
 }
+
+// On level 18, these make two fours, and leave a piece of 19.
+pub fn wind_two_fours(tab: BrowserTab) {
+  for peg in ["2 below the line, hole 5", "1 below the line, hole 5", "2 above the line, hole 4", "2 below the line, hole 2"] {
+    tab.press_in("Peg {peg}", "enter")
+  }
+}

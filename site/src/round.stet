@@ -194,7 +194,23 @@ pub fn Round.next_phase(edit self) {
 
 pub spec fn is_won(round: Round) -> Bool { is_exact(round.level.orders, bite(round.wound)) }
 
-// The result is kept from the audience until the pieces are counted.
+// Who'd get what if he bit now.
+pub fn Round.forecast(self) -> Tally { Tally(@level, @wound) }
+
+// There's no verdict until the pieces are counted.
 pub fn Round.tally(self) -> Tally? {
-  if @phase == :counted { Tally(@level, @wound) } else { none }
+  if @phase == :counted { @forecast() } else { none }
+}
+
+spec fn counted(round: Round) -> Round {
+  var bitten = round
+  bitten.next_phase()
+  bitten.next_phase()
+  bitten.next_phase()
+  bitten
+}
+
+// The bite serves just the customers that the ledge showed, with the same pieces.
+pub proof fn bite_serves_the_forecast(round: Round) {
+  claim if round.phase == :winding { counted(round).tally() == round.forecast() }
 }

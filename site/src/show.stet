@@ -13,7 +13,7 @@ pub view Show() {
       <p>{game.round.bill.label()}</p>
       <h2>{game.round.level.title}</h2>
     </hgroup>
-    <Tickets orders={game.round.level.orders} tally={game.tally}/>
+    <Tickets tally={game.forecast} is_counted={game.tally is not none}/>
     <div class="booth">
       <div class="awning"></div>
       <Stage
@@ -22,7 +22,7 @@ pub view Show() {
         on.drag_over={game.run(:drag_over(value))}
         on.bite={game.run(:bite)}
       />
-      <Ledge wound={game.round.wound}/>
+      <Ledge wound={game.round.wound} forecast={game.forecast}/>
     </div>
     <div class="prompt-corner">
       <p class="remark" role="status">{words.remark(game.round)}</p>

@@ -1,4 +1,4 @@
-// The count that follows a bite.
+// Who gets which piece.
 import ./bite { Piece, bite }
 import ./level { Level }
 import ./orders { Customer, Order }
@@ -11,6 +11,7 @@ pub type Tally {
   handout: List<Int?>,
 }
   claim @handout.size == @orders.size and is_fair(@handout, @orders, @pieces)
+  claim @handout == serve(@orders, @pieces)
 
 pub fn Tally.new(level: Level, wound: Winding) -> Tally {
   claim result.pieces == bite(wound) and result.orders == level.orders
@@ -26,13 +27,25 @@ pub fn Tally.is_sold_out(self) -> Bool {
   @served_count() == @orders.size and @pieces.size == @orders.size
 }
 
-pub fn Tally.is_served(self, order: Int) -> Bool { @handout[order] is not none }
+pub fn Tally.is_served(self, order: Int) -> Bool {
+  claim if result { any piece in 0..@pieces.size { @buyer(piece) == @orders[order].customer } }
+
+  @handout[order] is not none
+}
 
 // Who takes the piece at this position, if anyone does.
 pub fn Tally.buyer(self, piece: Int) -> Customer? {
   claim if result is some(customer) {
-    any order in @orders { order.customer == customer and order.accepts(@pieces[piece]) }
+    any i, order in @orders {
+      order.customer == customer and order.accepts(@pieces[piece]) and @handout[i] == piece
+    }
   }
+  claim (result is none) == not serve(@orders, @pieces).has(piece)
 
   @orders[try @handout.find(some(piece))].customer
+}
+
+// The last piece is never flagged, since it's only what's left of the string.
+pub fn Tally.is_unwanted(self, piece: Int) -> Bool {
+  @buyer(piece) is none and piece != @pieces.size - 1
 }

@@ -24,7 +24,7 @@
 .pleased { --verdict: var(--green); background: #e3f3d0; }
 .let_down { --verdict: var(--red); background: #fbd9cf; }
 
-.stamp {
+.stamp, .reserved {
   position: absolute;
   top: calc(50% - 0.8rem);
   right: -0.8rem;
@@ -32,12 +32,11 @@
   place-items: center;
   width: 1.6rem;
   height: 1.6rem;
-  border: 2px solid #fff;
   border-radius: 50%;
-  background: var(--verdict);
-  color: #fff;
-  animation: stamp 0.25s 0.5s backwards;
 }
+
+.stamp { border: 2px solid #fff; background: var(--verdict); color: #fff; animation: stamp 0.25s 0.5s backwards; }
+.reserved { border: 2px dotted var(--blue); background: var(--cream); color: var(--blue); scale: 0.85; }
 
 @keyframes stamp {
   from { scale: 2.5; opacity: 0; }
@@ -48,7 +47,7 @@
   .ticket { gap: 0.25rem; min-height: 2.6rem; padding: 0.1rem 0.3rem 0.1rem 0.15rem; }
   .portrait { width: 2.2rem; }
   .sample { width: 1.6rem; }
-  .stamp { top: -0.35rem; right: -0.25rem; width: 1.3rem; height: 1.3rem; }
+  .stamp, .reserved { top: -0.35rem; right: -0.25rem; width: 1.3rem; height: 1.3rem; }
   .customer { position: absolute; clip-path: inset(50%); }
   .wish { display: flex; align-items: center; gap: 0.3rem; font-size: 0.8rem; }
 }

@@ -7,21 +7,26 @@ import ./sausage { Sausage }
 import ./tally { Tally }
 import ./words
 
-pub view Tickets(orders: [Order], tally: Tally?) {
+pub view Tickets(tally: Tally, is_counted: Bool) {
   <ul class="tickets" aria-label="Orders">
-    for i, order in orders key i { <Ticket order={order} mood={mood_of(i, tally)}/> }
+    for i, order in tally.orders key i {
+      <Ticket order={order} has_piece={tally.is_served(i)} is_counted={is_counted}/>
+    }
   </ul>
 }
 
-fn mood_of(order: Int, tally: Tally?) -> Mood {
-  counted = tally else return :waiting
-  if counted.is_served(order) { :pleased } else { :let_down }
+table mood_of(is_counted: Bool, has_piece: Bool) -> Mood {
+  false | _     => :waiting
+  true  | true  => :pleased
+  true  | false => :let_down
 }
 
-view Ticket(order: Order, mood: Mood) {
-  <li class="ticket {mood.name}">
+view Ticket(order: Order, has_piece: Bool, is_counted: Bool) {
+  live mood = mood_of(is_counted, has_piece)
+
+  <li class="ticket {@mood.name}">
     <svg class="portrait" viewBox="-50 -50 100 100" aria-hidden="true">
-      <Puppet customer={order.customer} mood={mood}/>
+      <Puppet customer={order.customer} mood={@mood}/>
     </svg>
     <p>
       <span class="customer">{order.customer.title}</span>
@@ -32,8 +37,12 @@ view Ticket(order: Order, mood: Mood) {
       :only(flavor) | :exactly(_, flavor) => <Sample flavor={flavor} is_refused={false}/>
       :without(flavor) => <Sample flavor={flavor} is_refused={true}/>
     }
-    match mood {
-      :waiting => {}
+    match @mood {
+      :waiting => if has_piece {
+        <span class="reserved" role="img" aria-label="Has a piece on the ledge">
+          <Icon name={icons.check}/>
+        </span>
+      }
       :pleased => <span class="stamp" role="img" aria-label="Served">
         <Icon name={icons.check}/>
       </span>
