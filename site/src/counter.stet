@@ -9,7 +9,7 @@ pub view Counter(tally: Tally) {
     <rect class="stripe" width="56" height="28"/>
   </pattern>
   <rect class="cloth" x="13" y="13" width="730" height="574" rx="15" fill="url(#gingham)"/>
-  for i, row in layout.counter_rows(tally.pieces) key i {
+  for i, row in layout.counter_rows(tally.pieces, tally.orders) key i {
     buyer = tally.buyer(i)
     length = tally.pieces[i].links.size
     <g

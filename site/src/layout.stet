@@ -2,6 +2,7 @@
 import math { pi }
 import ./bite { Piece }
 import ./grid { Spot }
+import ./orders { Order }
 import ./winding { Winding }
 
 pub const width = 940.0
@@ -97,26 +98,30 @@ const most_rows = 7
 const room_for_length = 66.0
 const room_for_buyer = 84.0
 
-// The pieces go down the counter in the string's order. All are drawn at one scale, so that their
-// lengths can be compared.
-pub fn counter_rows(pieces: [Piece]) -> List<CounterRow> {
-  longest = pieces.map(piece => piece.links.size).max() else return []
+fn scale_to_fit(length: Int, row_width: F64) -> F64 {
+  min(1.0, (row_width - room_for_length - room_for_buyer) / (F64(length) * link_length))
+}
+
+// The pieces go down the counter in the string's order. They're drawn at the one scale that a win
+// has, so that their lengths can be compared. A piece that's too long for that shrinks alone.
+pub fn counter_rows(pieces: [Piece], orders: [Order]) -> List<CounterRow> {
+  if pieces.is_empty() { return [] }
+  winning_scale = scale_to_fit(orders.map(order => order.length).max() else 1, counter_width)
   columns = pieces.size.ceil_div(most_rows)
   rows = pieces.size.ceil_div(columns)
   row_width = (counter_width + counter_gap) / F64(columns) - counter_gap
-  scale = min(1.0, (row_width - room_for_length - room_for_buyer) / (F64(longest) * link_length))
   List.filled_by(pieces.size, i => CounterRow {
     left: counter_left + F64(i / rows) * (row_width + counter_gap),
     y: bite_line + (F64(i % rows) - F64(rows - 1) / 2.0) * counter_row_height,
     width: row_width,
-    scale,
+    scale: min(winning_scale, scale_to_fit(pieces[i].links.size, row_width)),
   })
 }
 
 // A pose for every sausage, once the pieces have been laid on the counter.
-pub fn straightened_poses(pieces: [Piece]) -> List<Pose> {
+pub fn straightened_poses(pieces: [Piece], orders: [Order]) -> List<Pose> {
   var poses = List<Pose>()
-  for i, row in counter_rows(pieces) {
+  for i, row in counter_rows(pieces, orders) {
     for link in 0..pieces[i].links.size {
       x = row.left + room_for_length + (F64(link) + 0.5) * link_length * row.scale
       poses.push(Pose { at: Point { x, y: row.y }, scale: row.scale })

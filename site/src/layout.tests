@@ -31,7 +31,7 @@ test "straightened pieces fit on the counter, and don't overlap" {
     links: List.filled(if i == 0 { 31 - count * 2 } else { 2 }, :pork),
   })
 
-  poses = straightened_poses(pieces)
+  poses = straightened_poses(pieces, [Order { customer: :judy, length: 2 }])
   expect poses.size == 29
   for i, pose in poses {
     expect pose.scale > 0.1 and 60.0 < pose.at.x < 680.0 and 40.0 < pose.at.y < 560.0
@@ -39,4 +39,17 @@ test "straightened pieces fit on the counter, and don't overlap" {
       other => distance(other.at, pose.at) > 87.9 * pose.scale or other.at.y != pose.at.y
     )
   }
+}
+
+fn scales(lengths: [Int]) -> List<F64> {
+  pieces = lengths.map(length => Piece { start: 0, links: List.filled(length, :pork) })
+  orders = [3, 8].map(length => Order { customer: :judy, length })
+  counter_rows(pieces, orders).map(row => row.scale)
+}
+
+test "a win's pieces share a scale, and a long piece shrinks no other" {
+  winning = 526.0 / (8.0 * 88.0)
+  expect scales([3, 8]) == [winning, winning]
+  expect scales([3, 20, 8]) == [winning, 526.0 / (20.0 * 88.0), winning]
+  expect scales([2, 2, 2, 2, 2, 2, 2, 13])[..7].all(scale => scale == winning)
 }

@@ -104,7 +104,7 @@ fn poses(round: Round) -> List<Pose> {
   match round.phase {
     :winding | :lunging => hanging
     :snapped => hanging.map(layout.recoiled)
-    :counted => layout.straightened_poses(bite(round.wound))
+    :counted => layout.straightened_poses(bite(round.wound), round.level.orders)
   }
 }
 

@@ -1,6 +1,9 @@
 import test_tabs { BrowserTab, css, open_blank_tab, open_tab, wait }
 import ./grid { Spot }
-import ./playing { bite_and_wait, drawn_links, point_at, press_pegs, remark, wound_count }
+import ./playing {
+  bite_and_wait, drawn_links, point_at, press_pegs, remark, wind_two_fours, wound_count,
+}
+import ./programme
 import ./samples { at }
 
 with test_tabs
@@ -113,6 +116,24 @@ test "the sausages are drawn along the winding, and then in a row for each piece
     (140.0, 300.0), (230.0, 300.0),
     (140.0, 380.0), (230.0, 380.0), (320.0, 380.0),
   ]
+}
+
+fn sausage_widths(tab: BrowserTab) -> List<F64> {
+  tab.bounding_boxes(css(".string .twist")).map(box => box.width)
+}
+
+test "after a miss with a long piece, the others are as large as after a win" {
+  tab = open_tab("/?level=18")
+  tab.set_reduced_motion(true)
+  wind_two_fours(tab)
+  bite_and_wait(tab)
+  missed = sausage_widths(tab)
+  tab.click("Tie them up and try again")
+  press_pegs(tab, programme.scripts[17].level().known_winding.wound_pegs())
+  bite_and_wait(tab)
+  won = sausage_widths(tab)
+  expect remark(tab).starts_with("That's the way to do it!")
+  for i in 0..8 { expect missed[i] >= won[i] }
 }
 
 test "a finger that lands beside a ringed peg winds to it, and can drag on from there" {
