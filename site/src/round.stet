@@ -1,5 +1,6 @@
 // One go at a level.
 import ./bite { bite }
+import ./chalk { Chalk }
 import ./draft { Draft }
 import ./grid { Heading, Spot, leads_to }
 import ./level { Level }
@@ -22,6 +23,7 @@ pub type Round {
   pub readonly phase: Phase = :winding,
   pub readonly remark: Remark = :patter,
   pub readonly was_hinted: Bool = false,
+  pub readonly chalk: Chalk = Chalk {},
 }
   // A win is saved under the bill, so that has to name the level that's being played.
   claim @level == @bill.level_to_play()
@@ -31,6 +33,9 @@ pub type Round {
   // A hint stays counted for the rest of the round, and no other move counts as one.
   claim every method { @bill == old @bill and (@was_hinted or not old @was_hinted) }
   claim every method except [ask_for_hint, count_hint] { @was_hinted == old @was_hinted }
+  // Every mark is between two sausages, and nothing but chalking and wiping changes the marks.
+  claim every joint in @chalk.joints { 0 < joint < @wound.board.links.size }
+  claim every method except [toggle_mark, wipe_chalk] { identical(@chalk, old @chalk) }
   // Once the crocodile has started, nothing changes but the bite's own progress.
   claim every method except [next_phase] {
     @phase == old @phase and if old @phase != :winding { identical(self, old self) }
@@ -168,6 +173,40 @@ pub fn Round.count_hint(edit self) {
   claim if old @phase == :winding { identical(self, Round { ..old self, was_hinted: true }) }
 
   if @phase == :winding { @was_hinted = true }
+}
+
+// Chalks a joint, or rubs out its mark.
+pub fn Round.toggle_mark(edit self, joint: Int) {
+  claim identical(self, Round { ..old self, chalk: @chalk })
+  claim every other: Int {
+    (@chalk.joints.has(other) != old @chalk.joints.has(other))
+      == (other == joint and @phase == :winding and 0 < joint < @wound.board.links.size)
+  }
+
+  if @phase != :winding or not (0 < joint < @wound.board.links.size) { return }
+  if not @chalk.joints.swap_remove(joint) { @chalk.joints.add(joint) }
+}
+
+pub fn Round.wipe_chalk(edit self) {
+  claim identical(self, Round { ..old self, chalk: @chalk })
+  claim if @phase == :winding { @chalk.joints.is_empty() }
+
+  if @phase == :winding { @chalk = Chalk {} }
+}
+
+pub fn Round.plan(self) -> Tally? { @chalk.plan(@level.orders, @wound.board.links) }
+
+// A plan reads the same wherever the pegs are, so it never gives away whether it can be wound.
+pub proof fn plan_ignores_the_pegs(round: Round, other: Round) {
+  require identical(round.chalk, other.chalk) and round.level.orders == other.level.orders
+  require round.wound.board.links == other.wound.board.links
+  claim round.plan() == other.plan()
+}
+
+// What a bite does depends on the level and the winding alone, so chalk can't change it.
+pub proof fn bite_ignores_the_chalk(round: Round, other: Round) {
+  require identical(round.level, other.level) and identical(round.wound, other.wound)
+  claim round.forecast() == other.forecast() and is_won(round) == is_won(other)
 }
 
 // The peg that the hint on show points at.

@@ -10,6 +10,8 @@ type Move =
   | start_over
   | hint
   | next_phase
+  | toggle_mark(joint: u8)
+  | wipe_chalk
 
 fn make(edit round: Round, move: Move) {
   pegs = copy round.wound.board.pegs
@@ -21,6 +23,8 @@ fn make(edit round: Round, move: Move) {
     :start_over => round.start_over()
     :hint => round.ask_for_hint()
     :next_phase => round.next_phase()
+    :toggle_mark(joint) => round.toggle_mark(Int(joint) % 30)
+    :wipe_chalk => round.wipe_chalk()
   }
 }
 
@@ -38,6 +42,20 @@ test "no move disturbs a bite, and the count has every sausage" (
     if round.tally() is some(tally) {
       expect tally.pieces.flat_map(piece => piece.links) == round.level.start().board.links
     }
+  }
+}
+
+test "a round goes just as it would have without chalk, hints and all" (
+  number: LevelNumber,
+  moves: List<Move>,
+) {
+  set_time_limit(2m)
+  var chalked = Round(:level(number), false, none), plain = Round(:level(number), false, none)
+  chalked.toggle_mark(2)
+  for move in moves {
+    make(edit chalked, move)
+    if move is not :toggle_mark(_) | :wipe_chalk { make(edit plain, move) }
+    expect Round { ..chalked, chalk: Chalk {} } == plain and chalked.tally() == plain.tally()
   }
 }
 

@@ -17,8 +17,11 @@ pub fn Tally.new(level: Level, wound: Winding) -> Tally {
   claim result.pieces == bite(wound) and result.orders == level.orders
   claim result.is_sold_out() == level.is_solved_by(wound)
 
-  pieces = bite(wound)
-  Tally { orders: level.orders, handout: serve(level.orders, pieces), pieces }
+  Tally.of(level.orders, bite(wound))
+}
+
+pub fn Tally.of(orders: [Order], take pieces: List<Piece>) -> Tally {
+  Tally { orders, handout: serve(orders, pieces), pieces }
 }
 
 pub fn Tally.served_count(self) -> Int { filled_count(@handout) }
