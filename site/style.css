@@ -28,7 +28,7 @@ body { background: var(--night); }
   align-items: center;
   justify-content: space-between;
   gap: 0.5rem;
-  max-width: calc(max(36rem, (100dvh - 14rem) * 940 / 600) + 24.75rem);
+  max-width: calc(max(46rem, (100dvh - 14rem) * 940 / 600) + 24.75rem);
   margin: 0 auto;
   padding: 0.75rem 1.5rem;
 }

@@ -11,6 +11,8 @@ pub type Control =
   | hint
   | bite
   | tie_up
+  | toggle_mark(joint: Int)
+  | wipe_chalk
 
 // The six letters round S point the same ways as the six headings.
 table key_for(heading: Heading) -> Str {

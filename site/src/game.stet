@@ -56,6 +56,8 @@ pub fn run(control: Control) {
     :hint => give_hint()
     :bite => if @round.phase == :winding { take_bite() }
     :tie_up => if @round.phase == :counted { @round.next_phase() }
+    :toggle_mark(joint) => @round.toggle_mark(joint)
+    :wipe_chalk => @round.wipe_chalk()
   }
 
   laid = @round.wound.laid_count()

@@ -29,6 +29,13 @@ pub view Help(on.close) {
         <p>
           "Every level can be done. Solve one without a hint, and you get a star. A hint loses you that star until you've won the level, even if you start over, reload or use another tab. To win it after that, come back to the level and solve it with no hint. A star that you have is yours to keep."
         </p>
+        <p>
+          <b>"Chalk. "</b>
+          "To plan ahead, press the joints on the slate where you want the string to break, and see who'd take each planned piece. Press a mark again to rub it out, or Wipe chalk to clear them all. By keyboard, Tab or the arrows go from joint to joint, and Space chalks one."
+        </p>
+        <p>
+          "A mark is a triangle while it's ahead. Once you've wound that far, it's a tick if the string would break there, and a cross if it wouldn't. Chalk is no hint and costs no star, but a plan that fills every order may still be one that can't be wound. Each level keeps its chalk until you win it."
+        </p>
         <ul class="flavors">
           for flavor in Flavor.all {
             <li>

@@ -89,3 +89,20 @@ pub fn wind_two_fours(tab: BrowserTab) {
     tab.press_in("Peg {peg}", "enter")
   }
 }
+
+pub fn chalk(tab: BrowserTab, joints: [Int]) {
+  for joint in joints { tab.click(css("#joint-{joint}")) }
+}
+
+// What a screen reader calls each chalked joint.
+pub fn marks(tab: BrowserTab) -> List<Text> {
+  var names = List<Text>()
+  for joint in 1..=tab.count(css(".joint")) {
+    target = css("#joint-{joint}")
+    if tab.attribute(target, "aria-pressed") == "true" { names.push(tab.name_of(target)) }
+  }
+
+  names
+}
+
+pub fn plan_summary(tab: BrowserTab) -> Text { tab.texts(css(".summary span")).join(" ") }

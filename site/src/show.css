@@ -1,14 +1,16 @@
-/* The booth is as large as it can be while all of it stays in the window. */
+/* The stage is as large as it can be while the booth and the slate stay in the window. */
 .show {
+  --stage-height: max(17rem, 100dvh - 20rem);
   display: grid;
   grid-template:
     "booth heading" auto
     "booth orders" auto
     "booth corner" 1fr
-    / minmax(0, max(36rem, (100dvh - 14rem) * 940 / 600)) 20rem;
+    "slate corner" auto
+    / minmax(0, max(46rem, (100dvh - 14rem) * 940 / 600)) 20rem;
   justify-content: center;
-  gap: 0.75rem 1.75rem;
-  padding: 0 1.5rem 1rem;
+  gap: 0.6rem 1.75rem;
+  padding: 0 1.5rem 0.5rem;
 }
 
 hgroup { grid-area: heading; }
@@ -18,7 +20,7 @@ hgroup h2 { margin: 0; color: var(--cream); font: 700 1.6rem/1.15 var(--font-hea
 .booth {
   grid-area: booth;
   align-self: start;
-  padding: 0 14px 22px;
+  padding: 0 14px;
   border-radius: 14px;
   background: repeating-linear-gradient(90deg, var(--red) 0 5%, var(--cream) 0 10%);
   box-shadow: 0 14px 40px rgb(0 0 0 / 0.45);
@@ -77,13 +79,14 @@ hgroup h2 { margin: 0; color: var(--cream); font: 700 1.6rem/1.15 var(--font-hea
 
 @media (max-width: 700px), (orientation: portrait) {
   .show {
-    grid-template: "heading" "orders" "booth" "corner" / minmax(0, 52rem);
+    --stage-height: 100rem;
+    grid-template: "heading" "orders" "booth" "corner" "slate" / minmax(0, 52rem);
     gap: 0.6rem;
     padding: 0 0.5rem 1rem;
   }
 
   hgroup h2 { font-size: 1.25rem; }
-  .booth { padding: 0 4px 6px; }
+  .booth { padding: 0 4px; }
   .awning { --drop: 12px; --scallop: 9px; margin: 0 -4px -6px; }
   hgroup { display: flex; align-items: baseline; gap: 0.6rem; }
   hgroup p { flex: none; }

@@ -3,6 +3,7 @@ import icons { Icon }
 import router
 import ./game
 import ./ledge { Ledge }
+import ./slate { Slate }
 import ./stage { Stage }
 import ./tickets { Tickets }
 import ./words
@@ -38,6 +39,11 @@ pub view Show() {
         <WindingButtons/>
       }
     </div>
+    <Slate
+      round={game.round}
+      on.toggle_mark={game.run(:toggle_mark(value))}
+      on.wipe={game.run(:wipe_chalk)}
+    />
   </main>
 }
 

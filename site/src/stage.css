@@ -1,6 +1,8 @@
 svg {
   display: block;
   width: 100%;
+  max-width: calc(var(--stage-height) * 940 / 600);
+  margin-inline: auto;
   background: radial-gradient(circle at 88% 45%, #2f6f86, #173a52 38%, #10283c);
   outline: none;
   touch-action: none;
@@ -10,7 +12,7 @@ svg {
 
 /* A finger on the stage can't scroll, so the stage mustn't fill the window. This leaves room for the ledge. */
 @media (any-pointer: coarse) {
-  svg { max-width: calc((100svh - 5rem) * 940 / 600); margin-inline: auto; }
+  svg { max-width: calc(min(var(--stage-height), 100svh - 5rem) * 940 / 600); }
 }
 
 .preview { opacity: 0.45; }

@@ -6,6 +6,7 @@ import ./counter { Counter }
 import ./crocodile { Crocodile }
 import ./grid { Spot }
 import ./layout { Point, Pose }
+import ./marks { StringMarks }
 import ./pegboard { Pegboard }
 import ./pegs { HintArrow, Pegs }
 import ./round { Round }
@@ -92,6 +93,7 @@ pub view Stage(round: Round, on.choose: Spot, on.drag_over: Spot, on.bite) {
     if round.phase != :counted {
       <Pegs wound={round.wound} can_wind={round.phase == :winding} on.choose={on.choose(value)}/>
     }
+    if round.phase is :winding | :lunging { <StringMarks chalk={round.chalk} wound={round.wound}/> }
     if round.hinted_peg() is some(peg) { <HintArrow peg={peg}/> }
     <Crocodile phase={round.phase} on.poke={on.bite()}/>
     if round.phase == :snapped { <text class="snap" x="378" y="210">"SNAP!"</text> }

@@ -1,4 +1,5 @@
 // The sentences that depend on the state of the game.
+import ./chalk { Mark }
 import ./grid { Spot }
 import ./orders { Wish }
 import ./round { Round }
@@ -19,6 +20,19 @@ pub fn wish(wanted: Wish) -> Text {
     :without(flavor) => "with no {flavor.words}"
     :exactly(count, flavor) => "with exactly {count} {flavor.words}"
   }
+}
+
+pub fn joint_name(joint: Int, mark: Mark?) -> Text {
+  if mark is some(it) { "Joint {joint}, {it.name}" } else { "Joint {joint}" }
+}
+
+pub fn plan_summary(plan: Tally?) -> Text {
+  planned = plan else return "Chalk the joints where you want the string to break."
+  "The plan fills {planned.served_count()} of {planned.orders.size} orders."
+}
+
+pub fn next_mark(distance: Int) -> Text {
+  "The next mark is {distance.with_noun("sausage", "sausages")} away."
 }
 
 pub fn remark(round: Round) -> Text {
