@@ -1,12 +1,19 @@
 // The player's marks for where the string should break, and the plan that they make.
+import json { Json }
 import ./bite { Piece, bite }
 import ./board { Flavor }
 import ./orders { Order }
 import ./tally { Tally }
 import ./winding { Winding }
 
-// Joint 3 follows the third sausage from the hook.
-pub data Chalk { joints: Set<Int> = Set() }
+// Joint 3 follows the third sausage from the hook. The browser keeps this, so a round only takes it
+// up if it fits the string.
+pub data Chalk { joints: Set<Int> }
+pub Chalk is Json { is_saved = true }
+
+pub const no_chalk = Chalk { joints: Set() }
+
+pub fn Chalk.fits(self, links: [Flavor]) -> Bool { @joints.all(joint => 0 < joint < links.size) }
 
 // This is given no pegs, so it can't say whether the plan can be wound.
 pub fn Chalk.plan(self, orders: [Order], links: [Flavor]) -> Tally? {

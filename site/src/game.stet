@@ -24,12 +24,15 @@ pub var round = opening_round()
 pub live forecast = @round.forecast()
 pub live tally = @round.tally()
 
+// This is true from a win until the player next changes the string or the chalk.
+var is_chalk_cleared = false
+
 fn opening_round() -> Round { begin_visit(@wanted_bill) }
 
 fn begin_visit(bill: Bill) -> Round {
   claim result.was_hinted or memory.is_hinted(bill) returned false
 
-  Round(bill, memory.is_hinted(bill), memory.kept_draft(bill))
+  Round(bill, memory.is_hinted(bill), memory.kept_draft(bill), chalk: memory.kept_chalk(bill))
 }
 
 task follow_address {
@@ -38,6 +41,7 @@ task follow_address {
   if @round.bill == @wanted_bill { return }
   take_bite.stop()
   @round = begin_visit(@wanted_bill)
+  @is_chalk_cleared = false
 }
 
 // An encore is shared by its link, so one that the game picks up by itself needs its address.
@@ -47,6 +51,7 @@ task name_opening_encore {
 
 pub fn run(control: Control) {
   laid_before = @round.wound.laid_count()
+  chalk_before = @round.chalk
   match control {
     :choose(peg) => @round.choose(peg)
     :drag_over(peg) => @round.drag_over(peg)
@@ -60,9 +65,16 @@ pub fn run(control: Control) {
     :wipe_chalk => @round.wipe_chalk()
   }
 
+  if @round.chalk != chalk_before {
+    memory.keep_chalk(@round)
+    @is_chalk_cleared = false
+  }
+
   laid = @round.wound.laid_count()
   if laid == laid_before { return }
   memory.keep_move(@round)
+  if @is_chalk_cleared { memory.restore_chalk(@round) }
+  @is_chalk_cleared = false
   sounds.pluck(laid)
 }
 
@@ -83,6 +95,7 @@ action take_bite() {
     // Another tab may have had a hint since the round began.
     if memory.is_hinted(@round.bill) { @round.count_hint() }
     save_win(@round)
+    @is_chalk_cleared = true
   }
 
   @round.next_phase()
@@ -99,15 +112,16 @@ fn save_win(won: Round) {
   proved require is_won(won)
 
   memory.forget(won.bill)
-  try_to_save(won)
-  if @saved.has_failed { memory.lend_room(() => try_to_save(won)) }
+  if not try_to_save(won) { memory.lend_room(() => try_to_save(won)) }
 }
 
-fn try_to_save(won: Round) {
+// Returns false if the win wasn't saved.
+fn try_to_save(won: Round) -> Bool {
   proved require is_won(won)
 
   @saved.change(it => it.record_win(won))
   if @saved.has_failed { save_with_other_tabs_wins() }
+  not @saved.has_failed
 }
 
 // Once a save hasn't fitted, the slot refuses every change that would erase what another tab has

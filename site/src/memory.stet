@@ -1,15 +1,17 @@
-// What the browser remembers of a level until it's next won: its hint and its winding.
+// What the browser remembers of a level until it's next won: its hint, its winding and its chalk.
 //
 // Each thing has a key of its own, apart from the wins. So saving one never rewrites another, even
 // if two tabs save at the same moment.
 import json
 import storage
+import ./chalk { Chalk }
 import ./draft { Draft }
 import ./programme { Bill }
 import ./progress
 import ./round { Round }
 
 const key_prefix = "unfinished/"
+const chalk_prefix = "chalk/"
 
 // Something that didn't fit. It lasts until a reload, or until another tab replaces what's stored.
 data Unsaved { text: Text?, in_place_of: Text? }
@@ -25,7 +27,7 @@ fn drop_overtaken() {
 fn stored(name: Str) -> Text? { Storage.get(:local, "{key_prefix}{name}") }
 
 fn write(name: Str, text: Str?) -> Bool {
-  // A winding or a hint is never written over the wins.
+  // A winding, a hint or chalk is never written over the wins.
   claim before Storage.set(_, key, _) { key != progress.save_key }
 
   Storage.set(:local, "{key_prefix}{name}", text)
@@ -45,6 +47,7 @@ fn store(name: Str, text: Str?) {
 
 fn hint_name(bill: Bill) -> Text { "hint/{bill.label()}" }
 fn draft_name(bill: Bill) -> Text { "winding/{bill.label()}" }
+fn chalk_name(bill: Bill) -> Text { "{chalk_prefix}{bill.label()}" }
 
 // Any text counts, so a damaged one doesn't give a star away.
 pub fn is_hinted(bill: Bill) -> Bool { recall(hint_name(bill)) is not none }
@@ -60,27 +63,65 @@ pub fn keep_move(moved: Round) {
   store(draft_name(moved.bill), if is_at_hook { none } else { json.encode(moved.draft()) })
 }
 
+pub fn kept_chalk(bill: Bill) -> Chalk? { json.try_decode<Chalk>(try recall(chalk_name(bill))) }
+
+// Wiped chalk is stored too, so that `restore_chalk` can tell it from chalk that a win has cleared.
+pub fn keep_chalk(chalked: Round) {
+  if chalked.was_hinted { keep_hint(chalked.bill) }
+
+  // The old marks go even if there's no room to store anything.
+  if chalked.chalk.joints.is_empty() { store(chalk_name(chalked.bill), none) }
+  store(chalk_name(chalked.bill), json.encode(chalked.chalk))
+}
+
+// Keeps the chalk that a win cleared, unless another tab has changed it since.
+pub fn restore_chalk(won: Round) {
+  if recall(chalk_name(won.bill)) is none and not won.chalk.joints.is_empty() { keep_chalk(won) }
+}
+
 pub fn forget(bill: Bill) {
+  store(chalk_name(bill), none)
   store(draft_name(bill), none)
   store(hint_name(bill), none)
 }
 
-// Takes everything out of storage while a win is saved, and then puts back what fits. The keys are
-// sorted, so the hints go back before the windings.
-pub fn lend_room(save_win: fn()) {
+// Takes out of storage everything whose name starts this way.
+fn take_out(start: Str) -> List<(Text, Text)> {
   var lent = List<(Text, Text)>()
   for key in Storage.keys(:local) {
     name = key.strip_prefix(key_prefix) else continue
+    if not name.starts_with(start) { continue }
     text = stored(name) else continue
 
     // A browser that refuses even an empty text would never take this one back.
     if write(name, "") and write(name, none) { lent.push((name, text)) }
   }
 
-  save_win()
-  for (name, text) in lent {
-    if write(name, text) { continue }
-    newest = if @unsaved.get(name) is some(it) { it.text } else { text }
-    @unsaved[name] = Unsaved { text: newest, in_place_of: none }
+  lent
+}
+
+fn give_up(name: Str, text: Str) {
+  newest = if @unsaved.get(name) is some(it) { it.text } else { text }
+  @unsaved[name] = Unsaved { text: newest, in_place_of: none }
+}
+
+// Takes the chalk out of storage while a win is saved, and everything else if that isn't enough.
+// Then it puts back what fits. The keys are sorted, so the hints go back before the windings, and
+// chalk only goes back if all of those have.
+pub fn lend_room(save_win: fn() -> Bool) {
+  chalk = take_out(chalk_prefix)
+  var is_rest_back = true
+  if not save_win() {
+    rest = take_out("")
+    _ = save_win()
+    for (name, text) in rest {
+      if write(name, text) { continue }
+      give_up(name, text)
+      is_rest_back = false
+    }
+  }
+
+  for (name, text) in chalk {
+    if not (is_rest_back and write(name, text)) { give_up(name, text) }
   }
 }

@@ -1,7 +1,8 @@
 // What the page remembers of a level between visits.
 import test_tabs { BrowserTab, css, open_tab, role, wait }
 import ./playing {
-  Award, award, bite_and_wait, go_to_level, press_pegs, remark, warns_of_unsaved_win, wound_count,
+  Award, award, bite_and_wait, chalk, go_to_level, marks, press_pegs, remark, warns_of_unsaved_win,
+  wound_count,
 }
 import ./programme
 import ./samples { at }
@@ -260,4 +261,141 @@ test "a win that can't be saved at all leaves the other levels' windings and hin
   expect warns_of_unsaved_win(tab)
   tab.visit("/?level=2")
   expect wound_count(tab) == 2 and tab.stored(:local, "unfinished/hint/Level 2") is not none
+}
+
+test "two tabs keep a level's winding and its chalk apart" {
+  (first, second) = (open_tab("/?level=2"), open_tab("/?level=2"))
+  press_pegs(first, [at(5, -1)])
+  chalk(second, [5])
+  expect marks(first).is_empty() and wound_count(second) == 0
+  press_pegs(first, [at(7, -1)])
+  second.reload()
+  expect wound_count(second) == 2 and marks(second) == ["Joint 5, ahead"]
+  second.click("Start over")
+  second.reload()
+  expect wound_count(second) == 0 and marks(second) == ["Joint 5, ahead"]
+  second.click("Wipe chalk")
+  second.reload()
+  expect marks(second).is_empty()
+}
+
+test "chalking after a hinted win keeps the chalk and the hint, but not the winding" {
+  tab = open_tab("/?level=1")
+  tab.click("Hint")
+  win_first_level(tab)
+  tab.click("See my winding")
+  chalk(tab, [2])
+  tab.reload()
+  expect wound_count(tab) == 0 and marks(tab) == ["Joint 2, ahead"]
+  win_first_level(tab)
+  expect remark(tab) == plain_win and award(tab, 1) == :tick
+}
+
+type Meanwhile = nothing | chalked | wiped
+
+test "a move after a win keeps the chalk again, unless another tab has changed it since" {
+  first = open_tab("/?level=1")
+  chalk(first, [2])
+  second = open_tab("/?level=1")
+  win_first_level(first)
+  press_pegs(second, [at(8, -2)])
+  meanwhile = each(Meanwhile.all)
+  if meanwhile == :chalked { chalk(second, [2, 5]) }
+  if meanwhile == :wiped { second.click("Wipe chalk") }
+  first.click("See my winding")
+  first.click("Start over")
+  first.reload()
+  expect marks(first).join("") == match meanwhile {
+    :nothing => "Joint 2, ahead"
+    :chalked => "Joint 5, ahead"
+    :wiped => ""
+  }
+}
+
+test "chalk that's damaged or doesn't fit the string is dropped, and nothing else is lost" {
+  tab = open_tab("/?level=2")
+
+  // Sound would move this long test to a real browser.
+  tab.click("Sound")
+  chalk(tab, [3])
+  go_to_level(tab, 1)
+  press_pegs(tab, [at(8, -2)])
+  chalk(tab, [2, 6])
+  tab.click("Hint")
+
+  // Players' browsers hold this text.
+  (key, kept) = ("unfinished/chalk/Level 1", `{"joints":[2,6]}`)
+  expect tab.stored(:local, key) == kept
+  tab.store(
+    :local,
+    key,
+    each(
+      ["8", "0", "-1", "1.5", "null", "9".repeat(30), "6]"].map(it => kept.replace("6", it)) + [""]
+    ),
+  )
+  tab.reload()
+  expect wound_count(tab) == 1 and marks(tab).is_empty()
+  win_first_level(tab)
+  expect remark(tab) == plain_win
+  go_to_level(tab, 2)
+  expect marks(tab) == ["Joint 3, ahead"]
+}
+
+test "an encore keeps its chalk apart from the level of its number" {
+  tab = open_tab("/?encore=1")
+  chalk(tab, [4])
+  tab.visit("/?level=1")
+  expect marks(tab).is_empty()
+  tab.visit("/?encore=1")
+  expect marks(tab) == ["Joint 4, ahead"]
+}
+
+test "with storage full, chalk lasts in its tab with no notice, and can still be wiped for good" {
+  tab = open_tab("/?level=2")
+  chalk(tab, [2])
+  tab.set_storage_full(true)
+  chalk(tab, [5])
+  go_to_level(tab, 1)
+  tab.back()
+  expect marks(tab).size == 2 and not tab.has_text(css("body"), "couldn't be saved")
+  tab.reload()
+  expect marks(tab) == ["Joint 2, ahead"]
+  tab.click("Wipe chalk")
+  tab.reload()
+  expect marks(tab).is_empty()
+}
+
+test "chalk gives up its room to a win before a winding or a hint does" {
+  set_time_limit(2m)
+  tab = open_tab("/?level=2")
+  tab.click("Hint")
+  press_pegs(tab, [at(5, -1), at(7, -1)])
+  chalk(tab, [2])
+  go_to_level(tab, 3)
+  chalk(tab, [1, 2, 3, 4, 5, 6, 7, 8, 9])
+  go_to_level(tab, 1)
+  press_pegs(tab, [at(8, -2), at(12, 2)])
+  tab.store(:local, first_draft_key, none)
+
+  leave_room(tab, 0)
+  bite_and_wait(tab)
+  expect not warns_of_unsaved_win(tab)
+  keys = tab.stored_keys(:local)
+  expect keys.has("unfinished/hint/Level 2") and keys.has("unfinished/winding/Level 2")
+  expect not keys.has("unfinished/chalk/Level 3")
+
+  // It lasts in this tab.
+  go_to_level(tab, 3)
+  expect marks(tab).size == 9
+}
+
+test "if a winding has to give up its room to a win, so has all the chalk" {
+  tab = open_tab("/?level=2")
+  press_pegs(tab, [at(5, -1), at(7, -1)])
+  chalk(tab, [2])
+  go_to_level(tab, 1)
+  leave_room(tab, 0)
+  win_first_level(tab)
+  tab.visit("/?level=2")
+  expect wound_count(tab) == 0 and marks(tab).is_empty() and award(tab, 1) == :star
 }

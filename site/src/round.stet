@@ -1,6 +1,6 @@
 // One go at a level.
 import ./bite { bite }
-import ./chalk { Chalk }
+import ./chalk { Chalk, no_chalk }
 import ./draft { Draft }
 import ./grid { Heading, Spot, leads_to }
 import ./level { Level }
@@ -23,7 +23,7 @@ pub type Round {
   pub readonly phase: Phase = :winding,
   pub readonly remark: Remark = :patter,
   pub readonly was_hinted: Bool = false,
-  pub readonly chalk: Chalk = Chalk {},
+  pub readonly chalk: Chalk,
 }
   // A win is saved under the bill, so that has to name the level that's being played.
   claim @level == @bill.level_to_play()
@@ -41,7 +41,7 @@ pub type Round {
     @phase == old @phase and if old @phase != :winding { identical(self, old self) }
   }
 
-pub fn Round.new(bill: Bill, is_level_hinted: Bool, draft: Draft?) -> Round {
+pub fn Round.new(bill: Bill, is_level_hinted: Bool, draft: Draft?, chalk: Chalk? = none) -> Round {
   claim result.bill == bill and result.phase == :winding and result.remark == :patter
   claim result.was_hinted == (is_level_hinted or draft?.was_hinted == true)
 
@@ -51,13 +51,28 @@ pub fn Round.new(bill: Bill, is_level_hinted: Bool, draft: Draft?) -> Round {
       and kept.level == bill.label()
       and kept.pegs == result.wound.wound_pegs())
 
+  // The chalk comes back whole if the string has every joint that it names, and otherwise not at
+  // all.
+  claim if chalk is some(kept)
+      and (every joint in kept.joints { 0 < joint < result.wound.board.links.size }) {
+    result.chalk == kept
+  } else {
+    result.chalk.joints.is_empty()
+  }
+
   level = bill.level_to_play()
   var wound = level.start()
   if draft is some(kept) and kept.level == bill.label() {
     wound = Winding.through(wound.board, kept.pegs) else wound
   }
 
-  Round { bill, wound, level, was_hinted: is_level_hinted or draft?.was_hinted == true }
+  Round {
+    bill,
+    wound,
+    level,
+    was_hinted: is_level_hinted or draft?.was_hinted == true,
+    chalk: if chalk is some(kept) and kept.fits(wound.board.links) { kept } else { no_chalk },
+  }
 }
 
 pub fn Round.draft(self) -> Draft {
@@ -65,8 +80,8 @@ pub fn Round.draft(self) -> Draft {
 }
 
 // Saving a round and taking it up again never sheds its hint, or brings back another winding.
-pub proof fn comes_back_as_it_was(left: Round, bill: Bill, is_level_hinted: Bool) {
-  claim if Round.new(bill, is_level_hinted, left.draft()) returns back {
+pub proof fn comes_back_as_it_was(left: Round, bill: Bill, is_level_hinted: Bool, chalk: Chalk?) {
+  claim if Round.new(bill, is_level_hinted, left.draft(), chalk: chalk) returns back {
     (back.was_hinted or not left.was_hinted)
       and (back.wound.joints.size == 1
         or (bill == left.bill and back.wound.wound_pegs() == left.wound.wound_pegs()))
@@ -191,7 +206,7 @@ pub fn Round.wipe_chalk(edit self) {
   claim identical(self, Round { ..old self, chalk: @chalk })
   claim if @phase == :winding { @chalk.joints.is_empty() }
 
-  if @phase == :winding { @chalk = Chalk {} }
+  if @phase == :winding { @chalk = no_chalk }
 }
 
 pub fn Round.plan(self) -> Tally? { @chalk.plan(@level.orders, @wound.board.links) }

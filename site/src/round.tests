@@ -55,7 +55,7 @@ test "a round goes just as it would have without chalk, hints and all" (
   for move in moves {
     make(edit chalked, move)
     if move is not :toggle_mark(_) | :wipe_chalk { make(edit plain, move) }
-    expect Round { ..chalked, chalk: Chalk {} } == plain and chalked.tally() == plain.tally()
+    expect Round { ..chalked, chalk: no_chalk } == plain and chalked.tally() == plain.tally()
   }
 }
 

@@ -3,7 +3,7 @@ import json
 import random
 import test_tabs { BrowserTab, css, open_blank_tab, open_tab }
 import ./grid { Spot }
-import ./playing { bite_and_wait, go_to_level, press_pegs, remark, wound_count }
+import ./playing { bite_and_wait, chalk, go_to_level, press_pegs, remark, wound_count }
 import ./programme
 import ./progress { Progress }
 import ./samples { at }
@@ -13,26 +13,44 @@ with test_tabs
 // The windings that win levels 1 and 2. No other is tried, so a count of pegs says what's wound.
 const answers: List<List<Spot>> = [[at(8, -2), at(12, 2)], [at(5, -1), at(7, -1), at(10, 2)]]
 
-type Step = hint | wind | unwind | start_over | bite | win | reload | change_level
+type Step = hint | wind | unwind | start_over | bite | win | reload | change_level | chalk | wipe
 
 data Memory {
   wound: Int = 0,
   is_hinted: Bool = false,
   is_won: Bool = false,
   has_star: Bool = false,
+  marks: Set<Int>? = none,  // This is none if nobody has chalked or wiped since the last win.
 }
 
-data Visit { level: Int, wound: Int = 0, is_hinted: Bool = false }
+data Visit {
+  level: Int,
+  wound: Int = 0,
+  is_hinted: Bool = false,
+  marks: Set<Int> = Set(),
+  has_just_won: Bool = false,
+}
 
 fn begin_visit(tab: BrowserTab, level: Int, memory: Memory) -> Visit {
   expect remark(tab) == programme.scripts[level - 1].patter and tab.count(css(".hint")) == 0
-  Visit { level, wound: memory.wound, is_hinted: memory.is_hinted }
+  Visit { level, wound: memory.wound, is_hinted: memory.is_hinted, marks: memory.marks else Set() }
 }
 
 fn move_string(wound: Int, edit visit: Visit, edit memory: Memory) {
   if wound == visit.wound { return }
   visit.wound = wound
   memory.wound = wound
+  if visit.is_hinted { memory.is_hinted = true }
+  if visit.has_just_won and memory.marks is none and not visit.marks.is_empty() {
+    memory.marks = visit.marks
+  }
+
+  visit.has_just_won = false
+}
+
+fn change_chalk(edit visit: Visit, edit memory: Memory) {
+  memory.marks = visit.marks
+  visit.has_just_won = false
   if visit.is_hinted { memory.is_hinted = true }
 }
 
@@ -48,6 +66,7 @@ fn bite(tab: BrowserTab, edit visit: Visit, edit memory: Memory) {
   visit.is_hinted = visit.is_hinted or memory.is_hinted
   memory = Memory { is_won: true, has_star: memory.has_star or not visit.is_hinted }
   expect remark(tab).contains("a star for needing no hint") == not visit.is_hinted
+  visit.has_just_won = true
   tab.click("See my winding")
 }
 
@@ -74,6 +93,17 @@ fn take_step(tab: BrowserTab, step: Step, edit visit: Visit, edit memories: List
       wind_on(tab, answer_size, edit visit, edit memory)
       bite(tab, edit visit, edit memory)
     }
+    :chalk => {
+      joint = 2 + visit.wound
+      chalk(tab, [joint])
+      if not visit.marks.swap_remove(joint) { visit.marks.add(joint) }
+      change_chalk(edit visit, edit memory)
+    }
+    :wipe => if not visit.marks.is_empty() {
+      tab.click("Wipe chalk")
+      visit.marks.clear()
+      change_chalk(edit visit, edit memory)
+    }
     :reload => {
       tab.reload()
       visit = begin_visit(tab, level, memory)
@@ -85,7 +115,7 @@ fn take_step(tab: BrowserTab, step: Step, edit visit: Visit, edit memories: List
   }
 }
 
-test "through reloads, levels and tabs, windings come back, and only unhinted wins get stars" {
+test "through reloads, levels and tabs, windings and chalk come back, and only unhinted wins get stars" {
   set_time_limit(3m)
   var rng = random.new(each(0..8))
   first = open_blank_tab()
@@ -95,10 +125,17 @@ test "through reloads, levels and tabs, windings come back, and only unhinted wi
   first.visit("/?level=1")
   tabs = [first, open_tab("/?level=1")]
   var visits = List.filled(2, Visit { level: 1 }), memories = List.filled(2, Memory {})
-  for _ in 0..60 {
+  for _ in 0..75 {
     (which, step) = (rng.below(2), Step.all[rng.below(Step.all.size)])
     take_step(tabs[which], step, edit visits[which], edit memories)
-    for i, tab in tabs { expect wound_count(tab) == visits[i].wound }
+    for i, tab in tabs {
+      expect wound_count(tab) == visits[i].wound
+      expect tab.count(css(".joint[aria-pressed=true]")) == visits[i].marks.size
+      for joint in visits[i].marks {
+        expect tab.attribute(css("#joint-{joint}"), "aria-pressed") == "true"
+      }
+    }
+
     saved = json.decode<Progress>(first.stored(:local, "progress") else "\{}")
     for i, memory in memories {
       expect saved.solved.has("Level {i + 1}") == memory.is_won
