@@ -79,7 +79,12 @@ dialog.poster {
 @media (max-width: 700px), (orientation: portrait) {
   .marquee button { padding-inline: 0.6rem; }
   .marquee button span { position: absolute; clip-path: inset(50%); }
-  .marquee { max-width: 53rem; padding: 0.5rem; }
+  .marquee { max-width: 53rem; padding: 0.25rem 0.5rem; }
+}
+
+@media (min-width: 701px) and (max-height: 600px) and (orientation: landscape) {
+  .marquee { max-width: none; padding: 0.15rem 0.5rem; }
+  .marquee h1 { font-size: 1.3rem; }
 }
 
 @media (prefers-reduced-motion: reduce) {

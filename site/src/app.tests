@@ -137,7 +137,11 @@ test "the help lists the keys in a narrow window" {
 }
 
 // Narrowing the window moves the line breaks, so this leaves out the spaces.
-fn all_words(tab: BrowserTab) -> Text { tab.texts(css(".theatre")).join("").replace(" ", "") }
+// It leaves out the slate too, since that's a panel in a narrow window. slate.tests compares those.
+fn all_words(tab: BrowserTab) -> Text {
+  slate = tab.texts(css(".slate")).join("")
+  tab.texts(css(".theatre")).join("").replace(slate, "").replace(" ", "")
+}
 
 test "a narrow window says all that a wide one does" {
   tab = open_tab("/?level=18")

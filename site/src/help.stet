@@ -31,7 +31,7 @@ pub view Help(on.close) {
         </p>
         <p>
           <b>"Chalk. "</b>
-          "To plan ahead, press the joints on the slate where you want the string to break, and see who'd take each planned piece. Press a mark again to rub it out, or Wipe chalk to clear them all. By keyboard, Tab or the arrows go from joint to joint, and Space chalks one."
+          "To plan ahead, press the joints on the slate where you want the string to break, and see who'd take each planned piece. Press a mark again to rub it out, or Wipe chalk to clear them all. On a small screen, the Chalk button opens the slate. By keyboard, Tab or the arrows go from joint to joint, and Space chalks one."
         </p>
         <p>
           "A mark is a triangle while it's ahead. Once you've wound that far, it's a tick if the string would break there, and a cross if it wouldn't. Chalk is no hint and costs no star, but a plan that fills every order may still be one that can't be wound. Each level keeps its chalk until you win it."

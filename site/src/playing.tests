@@ -85,7 +85,12 @@ pub fn award(tab: BrowserTab, number: Int) -> Award {
 
 // On level 18, these make two fours, and leave a piece of 19.
 pub fn wind_two_fours(tab: BrowserTab) {
-  for peg in ["2 below the line, hole 5", "1 below the line, hole 5", "2 above the line, hole 4", "2 below the line, hole 2"] {
+  for peg in [
+    "2 below the line, hole 5",
+    "1 below the line, hole 5",
+    "2 above the line, hole 4",
+    "2 below the line, hole 2",
+  ] {
     tab.press_in("Peg {peg}", "enter")
   }
 }

@@ -77,12 +77,17 @@ hgroup h2 { margin: 0; color: var(--cream); font: 700 1.6rem/1.15 var(--font-hea
 .tools { display: flex; gap: 0.5rem; }
 .tools button { flex: 1 1 auto; padding-inline: 0.5rem; }
 
+/* For a finger, the slate takes two rows. */
+@media (pointer: coarse) {
+  .show { --stage-height: max(17rem, 100dvh - 26rem); }
+}
+
 @media (max-width: 700px), (orientation: portrait) {
   .show {
     --stage-height: 100rem;
     grid-template: "heading" "orders" "booth" "corner" "slate" / minmax(0, 52rem);
-    gap: 0.6rem;
-    padding: 0 0.5rem 1rem;
+    gap: 0.45rem;
+    padding: 0 0.5rem 0.25rem;
   }
 
   hgroup h2 { font-size: 1.25rem; }
@@ -90,5 +95,34 @@ hgroup h2 { margin: 0; color: var(--cream); font: 700 1.6rem/1.15 var(--font-hea
   .awning { --drop: 12px; --scallop: 9px; margin: 0 -4px -6px; }
   hgroup { display: flex; align-items: baseline; gap: 0.6rem; }
   hgroup p { flex: none; }
+  .prompt-corner { gap: 0.4rem; }
   .remark { min-height: 2lh; font-size: 1rem; }
+}
+
+/* A phone that's held sideways has the booth on the left, and everything else beside it. */
+@media (min-width: 701px) and (max-height: 600px) and (orientation: landscape) {
+  .show {
+    --stage-height: max(14rem, 100dvh - 9.25rem);
+    grid-template:
+      "booth heading" auto
+      "booth orders" auto
+      "booth corner" auto
+      "booth slate" 1fr
+      / minmax(0, 1fr) 21.5rem;
+    gap: 0.25rem 0.75rem;
+    padding: 0 0.5rem 0.25rem;
+  }
+
+  hgroup { display: flex; align-items: baseline; gap: 0.6rem; }
+  hgroup p { flex: none; }
+  hgroup h2 { font-size: 1.1rem; }
+  .booth { padding: 0 4px; }
+  .awning { --drop: 10px; --scallop: 8px; margin: 0 -4px -6px; }
+  .prompt-corner { grid-template-columns: 1fr auto; gap: 0.25rem; }
+  .remark, .unsaved { grid-column: 1 / -1; font-size: 0.85rem; line-height: 1.15; }
+  .remark { min-height: 2lh; }
+  .big { min-height: 2.5rem; padding-inline: 0.5rem; font-size: 1.05rem; }
+  .big:last-child { grid-column: 1 / -1; }
+  .tools { gap: 0.25rem; }
+  .tools button { gap: 0.25rem; min-height: 2.5rem; padding-inline: 0.35rem; font-size: 0.8rem; }
 }

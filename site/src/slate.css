@@ -2,8 +2,6 @@
   --chalk: #f4f7f0;
   --face-size: 20px;
   --flag: #ffb3a3;
-  grid-area: slate;
-  align-self: start;
   padding: 0.25rem 0 0.2rem;
   border: 3px solid #8a5d2c;
   border-radius: 8px;
@@ -11,10 +9,13 @@
   color: var(--chalk);
 }
 
-header { display: flex; align-items: center; gap: 0.5rem; padding: 0 0.3rem 0 0.7rem; }
+.on-page { grid-area: slate; align-self: start; }
+.opener { display: none; }
+
+header, footer { display: flex; align-items: center; gap: 0.5rem; margin: 0; padding: 0 0.3rem 0 0.7rem; }
 .summary { flex: 1; margin: 0; font-size: 0.9rem; line-height: 1.2; }
-header button { flex: none; min-height: 1.75rem; padding-block: 0; border: 1px solid rgb(255 255 255 / 0.45); background: none; color: inherit; }
-header button:hover:enabled { background: rgb(255 255 255 / 0.15); }
+:is(header, footer) button { flex: none; min-height: 1.75rem; padding-block: 0; border: 1px solid rgb(255 255 255 / 0.45); background: none; color: inherit; }
+:is(header, footer) button:hover:enabled { background: rgb(255 255 255 / 0.15); }
 
 /* The cells wrap when they'd be too narrow to hit. A row's last joint juts into the padding. */
 .joints {
@@ -23,7 +24,7 @@ header button:hover:enabled { background: rgb(255 255 255 / 0.15); }
   grid-template-columns: repeat(auto-fit, minmax(var(--least-width), 1fr));
   gap: 4px 0;
   margin: 0 auto;
-  padding: 0 1.5rem 0 0.6rem;
+  padding: 0 1.75rem 0 0.6rem;
 }
 
 .cell { position: relative; height: 62px; padding-top: 19px; }
@@ -69,7 +70,29 @@ header button:hover:enabled { background: rgb(255 255 255 / 0.15); }
   .joint:hover:enabled { background: rgb(255 255 255 / 0.14); }
 }
 
-@media (any-pointer: coarse), (max-width: 700px) {
-  .joints { --least-width: 44px; }
+@media (pointer: coarse) {
+  .joints { --least-width: 40px; }
   header button { min-height: 44px; }
+}
+
+/* The panel leaves the orders in sight, since the plan is made from them. */
+.panel { --face-size: 24px; width: 100%; max-width: none; max-height: 100dvh; margin: auto auto 0 0; padding-block: 0.4rem; }
+.panel::backdrop { background: rgb(0 0 0 / 0.12); backdrop-filter: none; }
+.panel .summary { min-height: 2lh; align-content: center; }
+.panel .joints { --least-width: 44px; width: 100%; margin-block: 0.5rem; }
+.panel .cell { height: 66px; }
+.panel footer { justify-content: space-between; }
+.panel footer button { min-width: 6rem; min-height: 44px; }
+
+@media (max-width: 700px), (max-height: 600px) {
+  .on-page { padding: 0; border-width: 2px; }
+  .on-page header { padding-right: 0; }
+  .on-page :is(.joints, .wipe) { display: none; }
+  .on-page .opener { display: inline-flex; min-height: 44px; border-width: 0 0 0 1px; border-radius: 0 6px 6px 0; }
+  .summary span { display: block; }
+}
+
+@media (min-width: 701px) and (max-height: 600px) and (orientation: landscape) {
+  .panel { width: calc(100vw - 22.5rem); }
+  .panel .cell { height: 62px; }
 }

@@ -1,5 +1,6 @@
 // The slate, where the player chalks a plan on a picture of the whole string.
 import icons { Icon }
+import widgets/dialog
 import widgets/list_keys
 import ./buyer { Buyer }
 import ./chalk { Mark }
@@ -9,23 +10,48 @@ import ./sausage { Sausage }
 import ./tally { Tally }
 import ./words
 
+// On a small screen the page has room for just the summary, and a button opens the rest.
 pub view Slate(round: Round, on.toggle_mark: Int, on.wipe) {
+  var is_open = false
   live plan = round.plan()
 
-  <section class="slate" aria-label="The plan">
+  <section class="slate on-page" aria-label="The plan">
     <header>
-      <p class="summary" role="status">
-        <span>{words.plan_summary(@plan)}</span>
-        if round.chalk.distance_to_next(round.wound) is some(distance) {
-          " " <span>{words.next_mark(distance)}</span>
-        }
-      </p>
-      <button class="wipe" disabled={round.phase != :winding or @plan is none} on.click={on.wipe()}>
-        <Icon name={icons.eraser}/>"Wipe chalk"
+      <Summary round={round} plan={@plan}/>
+      <button class="opener" aria-haspopup="dialog" on.click={@is_open = true}>
+        <Icon name={icons.pencil}/>"Chalk"
       </button>
+      if not @is_open { <Wipe round={round} on.click={on.wipe()}/> }
     </header>
-    <Joints round={round} plan={@plan} on.toggle_mark={on.toggle_mark(value)}/>
+    if not @is_open {
+      <Joints round={round} plan={@plan} on.toggle_mark={on.toggle_mark(value)}/>
+    }
   </section>
+  if @is_open {
+    <dialog.Dialog class="slate panel" aria-label="The plan" on.close={@is_open = false}>
+      <header><Summary round={round} plan={@plan}/></header>
+      <Joints round={round} plan={@plan} on.toggle_mark={on.toggle_mark(value)}/>
+      <footer>
+        <Wipe round={round} on.click={on.wipe()}/>
+        <button autofocus on.click={@is_open = false}>"Done"</button>
+      </footer>
+    </dialog.Dialog>
+  }
+}
+
+view Summary(round: Round, plan: Tally?) {
+  <p class="summary" role="status">
+    <span>{words.plan_summary(plan)}</span>
+    if round.chalk.distance_to_next(round.wound) is some(distance) {
+      " " <span>{words.next_mark(distance)}</span>
+    }
+  </p>
+}
+
+view Wipe(round: Round, ...button) {
+  <button class="wipe" disabled={round.phase != :winding or round.chalk.joints.is_empty()} ...>
+    <Icon name={icons.eraser}/>"Wipe chalk"
+  </button>
 }
 
 // Each sausage has a cell of its own whatever the plan is, so a joint never moves or loses the

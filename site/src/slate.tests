@@ -1,8 +1,8 @@
-import test_tabs { BrowserTab, css, open_tab, role, wait }
+import test_tabs { BrowserTab, css, open_blank_tab, open_tab, role, wait }
 import ./layout
 import ./playing {
   award, bite_and_wait, chalk, click_pegs, labels, marks, plan_summary, press_pegs, remark,
-  wound_count,
+  wind_two_fours, wound_count,
 }
 import ./samples { at }
 
@@ -117,4 +117,75 @@ test "How to play explains chalk" {
   tab = open_tab("/")
   tab.click("How to play")
   expect tab.has_text(role(:dialog), "Chalk is no hint and costs no star")
+}
+
+test "a narrow window's panel says all that the slate does in a wide one" {
+  tab = open_tab("/?level=18")
+  chalk(tab, [4, 9])
+  (joints, summary) = (tab.texts(css(".joints")), plan_summary(tab))
+  tab.resize(each(700, 560, 320), 600)
+  expect plan_summary(tab) == summary and not tab.is_visible("Joint 1")
+  tab.click("Chalk")
+  expect tab.texts(css(".joints")) == joints
+  expect tab.texts(css(".panel .summary span")).join(" ") == summary
+  tab.click("Wipe chalk")
+  tab.press("escape")
+  expect plan_summary(tab) == no_plan and tab.is_focused("Chalk")
+}
+
+fn expect_in_sight(tab: BrowserTab, selector: Str, width: Int, height: Int) {
+  boxes = tab.bounding_boxes(css(selector))
+  expect not boxes.is_empty()
+  for box in boxes {
+    expect box.x >= 0.0 and box.x + box.width <= F64(width)
+    expect box.y >= 0.0 and box.y + box.height <= F64(height)
+  }
+}
+
+test "on a phone, every joint is easy to hit with a finger, with the orders in sight" {
+  set_time_limit(2m)
+  (width, height) = each((390, 800), (800, 380))
+  tab = open_blank_tab()
+  tab.add_touch_screen()
+  tab.visit("/?level=18")
+  tab.resize(width, height)
+  expect_in_sight(tab, ".opener", width, height)
+  tab.tap("Chalk")
+  wait(1s)
+  joints = tab.bounding_boxes(css(".joint"))
+  expect joints.size == 26 and joints.all(box => box.width >= 44.0 and box.height >= 44.0)
+  for joint in [4, 8, 13, 15, 18, 24] { tab.tap("Joint {joint}") }
+  expect tab.has_text(role(:dialog), "The plan fills 7 of 7 orders.")
+  expect tab.bounding_boxes(css(".joint")) == joints
+  expect_in_sight(tab, ".panel, .joint, .planned-piece, .ticket", width, height)
+  expect not tab.overflows_horizontally(css("html"))
+    and not tab.overflows_horizontally(css(".panel"))
+  panel = tab.bounding_box(css(".panel"))
+  expect not tab.bounding_boxes(css(".ticket")).any(ticket => ticket.overlaps(panel))
+  tab.tap("Done")
+  expect plan_summary(tab) == "The plan fills 7 of 7 orders. The next mark is 4 sausages away."
+}
+
+test "the stage, the ledge, the orders, Bite! and the plan are in sight together" {
+  set_time_limit(2m)
+  tab = open_blank_tab()
+  (width, height, has_touch) = each(
+    (800, 380, true),
+    (800, 380, false),
+    (390, 800, true),
+    (1024, 768, true),
+    (1280, 720, false),
+  )
+  if has_touch { tab.add_touch_screen() }
+  tab.visit("/?level=18")
+  tab.resize(width, height)
+  wind_two_fours(tab)
+  tab.click("Hint")
+  expect_in_sight(
+    tab,
+    "h1, #stage, .ledge, .measures span, .buyer, .ticket, .bite, .slate",
+    width,
+    height,
+  )
+  expect not tab.overflows_horizontally(css("html"))
 }

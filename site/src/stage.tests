@@ -213,10 +213,10 @@ test "after the pointer has wound the string, Space and Enter leave it alone" {
 
 test "a press on a stage that's partly out of the window doesn't scroll it" {
   tab = open_tab("/")
-  tab.resize(1280, 250)
+  tab.resize(1280, 200)
   point_at(tab, at(8, -2))
   before = tab.bounding_box(css("#stage"))
-  expect before.y + before.height > 250.0
+  expect before.y + before.height > 200.0
   tab.pointer_down()
   tab.pointer_up()
   expect wound_count(tab) == 1 and tab.bounding_box(css("#stage")) == before

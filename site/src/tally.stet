@@ -31,7 +31,9 @@ pub fn Tally.is_sold_out(self) -> Bool {
 }
 
 pub fn Tally.is_served(self, order: Int) -> Bool {
-  claim if result { any piece in 0..@pieces.size { @buyer(piece) == @orders[order].customer } }
+  claim if result {
+    any piece in 0..@pieces.size { @buyer(piece) == @orders[order].customer }
+  }
 
   @handout[order] is not none
 }
@@ -43,6 +45,7 @@ pub fn Tally.buyer(self, piece: Int) -> Customer? {
       order.customer == customer and order.accepts(@pieces[piece]) and @handout[i] == piece
     }
   }
+
   claim (result is none) == not serve(@orders, @pieces).has(piece)
 
   @orders[try @handout.find(some(piece))].customer

@@ -36,18 +36,22 @@
 }
 
 .stamp { border: 2px solid #fff; background: var(--verdict); color: #fff; animation: stamp 0.25s 0.5s backwards; }
-.reserved { border: 2px dotted var(--blue); background: var(--cream); color: var(--blue); scale: 0.85; }
+.reserved { border: 2px solid var(--blue); background: var(--cream); color: var(--blue); scale: 0.85; }
 
 @keyframes stamp {
   from { scale: 2.5; opacity: 0; }
 }
 
-@media (max-width: 700px), (orientation: portrait) {
+@media (max-width: 700px), (max-height: 600px), (orientation: portrait) {
   .tickets { grid-template-columns: 1fr 1fr; }
-  .ticket { gap: 0.25rem; min-height: 2.6rem; padding: 0.1rem 0.3rem 0.1rem 0.15rem; }
+  .ticket { gap: 0.25rem; min-height: 2.25rem; padding: 0 0.3rem 0 0.15rem; }
   .portrait { width: 2.2rem; }
   .sample { width: 1.6rem; }
   .stamp, .reserved { top: -0.35rem; right: -0.25rem; width: 1.3rem; height: 1.3rem; }
   .customer { position: absolute; clip-path: inset(50%); }
   .wish { display: flex; align-items: center; gap: 0.3rem; font-size: 0.8rem; }
+}
+
+@media (min-width: 701px) and (max-height: 600px) and (orientation: landscape) {
+  .tickets { gap: 0.2rem 0.35rem; }
 }
