@@ -189,3 +189,12 @@ test "the stage, the ledge, the orders, Bite! and the plan are in sight together
   )
   expect not tab.overflows_horizontally(css("html"))
 }
+
+test "every joint of the longest string can be chalked at once, and comes back" {
+  set_time_limit(2m)
+  tab = open_tab("/?level=18")
+  chalk(tab, List.filled_by(26, i => i + 1))
+  tab.reload()
+  expect planned(tab) == List<Text>.filled(26, "1 Unwanted") + ["1"]
+  expect plan_summary(tab) == "The plan fills 0 of 7 orders. The next mark is 1 sausage away."
+}

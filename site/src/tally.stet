@@ -35,7 +35,9 @@ pub fn Tally.is_served(self, order: Int) -> Bool {
     any piece in 0..@pieces.size { @buyer(piece) == @orders[order].customer }
   }
 
-  @handout[order] is not none
+  piece = @handout[order] else return false
+  prove @buyer(piece) == @orders[order].customer
+  true
 }
 
 // Who takes the piece at this position, if anyone does.
