@@ -69,7 +69,12 @@ These hold for every board, string and list of orders.
 - **The winding** (winding.stet) starts at the hook, ends at a peg, bends only at pegs and uses none twice. No sausage is stretched, or lies along the line. Every joint is over a hole.
 - **A pull** (winding.stet, round.stet) succeeds just when it's to a free peg that's in line, with no peg in the way and enough sausages in the coil. It then lays one straight strand. One that's refused leaves the string alone, and its snag is true, down to the number of sausages that it needed. Until the bite, choosing a peg, dragging over it and pulling toward it each make any such pull that's allowed. A drag or a key moves the string by at most one peg, and **Unwind** by just one. Once the bite has begun, no move changes the string.
 - **The bite** (bite.stet) breaks the string at every joint that crosses the line, and nowhere else. No piece is left on both sides. The pieces together contain every sausage, in its original order.
-- **The orders** (orders.stet, serving.stet) are only given pieces of the right length and contents, and no piece fills two. No other way of handing out the pieces would fill more. A bite counts as exact just when there's a way to fill them all with nothing left over.
+- **The orders** (orders.stet, serving.stet) are only given pieces of the right length and contents, and no piece fills two. No other way of handing out the pieces would fill more, and a piece only goes unsold if it can't be sold together with all the sold pieces before it. A bite counts as exact just when there's a way to fill them all with nothing left over.
+- **Who gets what** (tally.stet, round.stet) is worked out once for the ledge and the tickets, and a bite ends in just that count, with the same pieces. An order that's said to have a piece has its customer named on one.
+- **Chalk** (round.stet) only ever marks a joint between two sausages. Until the bite, pressing a joint changes just that mark, and wiping removes them all. Neither changes anything else in the round, such as its string or whether it was hinted, and nothing else changes the marks. A bite's count, and whether it wins, depend on the level and the winding alone.
+- **A plan** (chalk.stet, round.stet) parts the whole string at every mark and nowhere else, and its pieces are handed out as a bite's are. It depends on the marks, the sausages and the orders alone, so it's the same wherever the pegs are.
+- **A mark** (chalk.stet) is ahead just until the string reaches it, and then met just when the bite would break there. The distance that's given is to the first mark that's ahead.
+- **Kept chalk** (round.stet), once it's been read, comes back whole if the string has every joint that it names, and otherwise not at all.
 - **Every level has a known winding** (level.stet), whose bite is exact. That's checked whenever a level is made, and the proof is that none can be made without the check.
 - **A hint** (solver.stet, round.stet, app.stet) says to bite just when the winding solves the level. The page only reaches the search by asking a round for a hint, which that round counts, or by having an encore made. No move forgets a hint, and no other move counts as one, though a bite may count another tab's. That includes any move that's added later.
 - **Between visits** (game.stet, app.stet), every hint is passed to memory.stet, and a round begins hinted if that says its level is. Only saving a win has it forget a level.
@@ -82,8 +87,8 @@ These hold for every board, string and list of orders.
 
 - They're about calls that return. Only a pull is proved always to end, and only it and winding kept pegs again are proved never to panic. So the claims about a round assume that its level gets made.
 - They take `Spot.is_hole` as the meaning of a hole. A test draws it out.
-- No claim covers the views, such as which peg or heading a click or a key means, or the words for a snag.
-- The proofs stop at storage. That memory.stet gives back what it was given, that every move gets there, and that a winning bite looks for another tab's hint, is only tested. The compiler checks that only `opening_round` and `follow_address` begin a round, but when those run is only tested.
+- No claim covers the views, such as which peg or heading a click or a key means, the words for a snag or a plan, or that the ledge draws the customers that it's given.
+- The proofs stop at storage. That memory.stet gives back what it was given, that every move and every change to the chalk gets there, and that a winning bite looks for another tab's hint, is only tested. The compiler checks that only `opening_round` and `follow_address` begin a round, but when those run is only tested.
 - A lawful winding that someone writes into storage by hand, under its level's name, can't be told from one that the player made.
 - No claim stops a view from showing a level's known winding, or a hint from a copy of the round. None does.
 - That `save_win` passes the win to `record_win` and on to the browser, that it saves nothing else, and that every exact bite gets there, is only tested.
@@ -96,9 +101,10 @@ These hold for every board, string and list of orders.
 - That the hints' search misses no solution. It's compared with one that tries every winding, on all 18 boards, on a sample of encores, and on levels that are made from random windings.
 - That following the hints leads to a win, and that none leads to a dead end or goes further back than it must.
 - The two refusals that only a key can get: that there's no peg that way, or that it's already wound.
-- That a lawful winding does come back, and that hints, windings and stars follow the rules through reloads, other levels and two tabs. A plain model checks that on random runs of steps.
+- That a lawful winding does come back, and that hints, windings, chalk and stars follow the rules through reloads, other levels and two tabs. A plain model checks that on random runs of steps.
+- That hints ignore chalk, which pieces are flagged as unwanted, and the size of the pieces on the counter.
 - Which level the game picks up at, which encore is the first unsolved, that an existing save keeps its meaning, and what happens when storage is full or damaged, or two tabs save, or both. That includes the applause's warning, and giving up room to a win, which is tried against Chromium's real quota.
-- All else that the page shows and does: the drawing, the tickets, the count, clicks, drags, touch, keys, the focus, addresses and small windows.
+- All else that the page shows and does: the drawing, the ledge, the slate, the tickets, the count, clicks, drags, touch, keys, the focus, addresses and small windows.
 
 The sounds are played in the tests, but nothing checks how they sound. The animations were only looked at in still pictures.
 
@@ -108,10 +114,10 @@ It's all in site/src, where a file's tests and styles have its name.
 
 | Files | What they have |
 |-|-|
-| grid, board, winding, bite, orders, serving, tally, level, round, draft | The rules, with no vars or views |
+| grid, board, winding, bite, orders, serving, tally, level, chalk, round, draft | The rules, with no vars or views |
 | acts/, sketch, programme, encore, solver | The levels, drawn as text or made up, and the search for hints |
 | game, progress, memory, controls, sounds | The state, what's saved, the keys and the noises |
 | layout, words | Where things go on the stage, and what the butcher says |
 | app, show, stage and the rest | The views |
 
-The page uses Stet's look, icons, dialogs, tooltips and shortcuts. It leaves out extra/undo, since a winding is its own history and Unwind should always go back one peg. It leaves out extra/gestures, which is for panning and zooming, since a drag here follows one pointer from peg to peg. It has no toasts, since each message belongs beside the buttons until the next move.
+The page uses Stet's look, icons, dialogs, tooltips, shortcuts and list keys. The slate's panel is a plain dialog and not a `dialog.Sheet`, which spans a whole edge and would cover the orders on a phone that's held sideways. It leaves out extra/undo, since a winding is its own history and Unwind should always go back one peg. It leaves out extra/gestures, which is for panning and zooming, since a drag here follows one pointer from peg to peg. It has no toasts, since each message belongs beside the buttons until the next move.
