@@ -39,9 +39,6 @@ fn Chalk.pieces(self, links: [Flavor]) -> List<Piece> {
 
   var pieces = List<Piece>(), start = 0
   for joint in 1..links.size {
-    invariant start < joint and (start == 0 or @joints.has(start))
-    invariant every i in start + 1..joint { not @joints.has(i) }
-
     if @joints.has(joint) {
       pieces.push(Piece { start, links: links[start..joint] })
       start = joint

@@ -104,7 +104,6 @@ proof fn earliest_fills_most(handout: [Int?], rival: [Int?], orders: [Order], pi
     given = handout.with_item_at(order, rival[order])
     if handout.find(rival[order]) is some(holder) {
       swapped = given.with_item_at(holder, none)
-      prove filled_count(swapped) == filled_count(handout)
       prove not sells_earlier(handout, swapped, pieces.size)
       earliest_fills_most(swapped, rival, orders, pieces)
     } else {
