@@ -2,9 +2,9 @@
 
 A puzzle in a Punch and Judy booth. Wind a string of sausages round the pegs, so that the crocodile's one straight bite leaves exactly the pieces that your customers ordered.
 
-Click a ringed peg, or drag the string to it. The string will break wherever it crosses the red line, and the ledge under the stage shows the pieces so far, and who'd take each. You can chalk a plan on the slate first. When the pieces match the orders, press **Bite!** A miss costs nothing. **Hint** starts from your own winding, and a level that's solved without one earns a star. **How to play** lists the keys.
+Click a ringed peg, or drag the string to it. The string will break wherever it crosses the red line, and the ledge under the stage shows the pieces so far, and who'd take each. You can chalk a plan on the slate first. When the pieces match the orders, press **Bite!** A miss costs nothing. **Hint** starts from your own winding, and a level that's solved without one earns a star. On a level that you've won, **How I won** winds it again for you. **How to play** lists the keys.
 
-There are 18 levels, and then as many made-up encores as you like, each with a link to share. Wins, stars, hints, chalk and half-finished windings are saved in the browser.
+There are 18 levels, and then as many made-up encores as you like, each with a link to share. Wins and their windings, stars, hints, chalk and half-finished windings are saved in the browser.
 
 The page is HTML and SVG, written in Stet. Stet's pages are experimental, and this one has only been tried in Chromium. It needs Node 22.15 or later to build.
 
@@ -12,6 +12,13 @@ The page is HTML and SVG, written in Stet. Stet's pages are experimental, and th
     stet test           # runs the tests, some of them in Chromium
     stet prove          # proves the claims
     stet release        # writes the site to site/dist
+
+## Open questions
+
+The ticket for **How I won** doesn't mention two of the rules that must always hold, so they were kept where it would have broken them.
+
+- Should showing a hinted win cost the star? It does, since otherwise a player could follow the hints, reload, press **How I won** and bite for a star.
+- May a remembered winding be lost to make room for a win? It may, as the last thing to go, though the ticket says that only another win changes it.
 
 ## The rules
 
@@ -25,7 +32,7 @@ The brief is in SPEC.md. It leaves these open, and the owner or the page has dec
 - Each piece on the ledge shows who'd take it if he bit now, and that order's ticket shows that it has a piece. One that nobody would take is flagged as unwanted, unless it's the last.
 - The counter draws every piece at the scale of a win on that level. A piece that's too long for its row shrinks alone.
 - A hint counts against its level until that level is next won, through reloads, other levels, closing the page, misses and **Start over**. It counts in every tab, even one that was already open on that level. "Level" includes an encore.
-- A visit begins on a reload, or on going to another level. Once a level is won, a later visit starts clean and can earn the star. A visit that asked for a hint, began with one or made a hinted win stays hinted, so **See my winding** and a second bite earn none. A star that's held is never lost.
+- A visit begins on a reload, or on going to another level. Once a level is won, a later visit starts clean and can earn the star. A visit that asked for a hint, began with one, or made or showed a hinted win stays hinted, so **See my winding** and a second bite earn none. A star that's held is never lost.
 - Each level keeps its own winding, as it was after the last move. On the player's return it's on the pegs, unbitten, with the usual patter and no hint arrow, and **Unwind** goes back through it. A miss keeps it, and **Start over** empties it.
 - A win clears the winding, though **See my winding** still shows it. If the player then moves the string, that winding is kept, and so is the visit's hint, if it had one. That hint counts against the level again, in every tab.
 - With two tabs on one level, the latest move is the one that's kept. A hint, a miss and a refused pull aren't moves. A string never moves because of another tab, and tabs on different levels never erase each other's windings or hints.
@@ -36,7 +43,17 @@ The brief is in SPEC.md. It leaves these open, and the owner or the page has dec
 - An encore's link always opens the same level. That depends on solver.stet and the rules, as well as on encore.stet.
 - If the browser's storage is full, the game goes on. Every win that can't be saved says so while its applause is showing, whatever was dismissed before. The win is saved with that tab's next one that fits, along with whatever other tabs have saved, and is lost if the page is reloaded first. If another tab has meanwhile saved something that this version can't keep, this one saves no more until it's reloaded.
 - **With storage full, a winding or a hint that doesn't fit lasts only in its tab, until a reload.** No notice says so. After the reload the level has whatever last fitted, so such a hint no longer counts.
-- A win comes first. If it only fits without some chalk, windings or hints, they give up their room, in that order, and count as not having fitted. So if a winding or a hint has to go, all chalk has gone. A win clears its own level's chalk, winding and hint even if it can't be saved.
+- A win comes first. If it only fits without some chalk, half-finished windings, hints or other levels' remembered windings, they give up their room, in that order, and count as not having fitted. So if a winding or a hint has to go, all chalk has gone. A win clears its own level's chalk, winding and hint even if it can't be saved.
+- In a window that's wider than it's high, at least 660 wide and at most 600 high, the booth is on the left and all else is beside it.
+
+### How I won
+
+- Each level remembers the winding of its latest win, from any tab. Only another win changes that, and another tab's shows from the next visit.
+- **How I won** puts that winding on the pegs, unbitten. It's a move, so it replaces the winding that was there, the level keeps it, and **Unwind** goes back through it. The chalk stays.
+- The button is disabled from the start of a bite until the string is tied up again, and while that very winding is on the pegs. After a first win it appears with the applause.
+- If that win was hinted, its winding is one that was kept from a hinted visit. Showing it makes this visit hinted, and the hint counts against the level again, even after **Start over**. A visit that doesn't press the button can still earn the star.
+- There's no button on a level that the programme doesn't show as won, or that was only won before windings were remembered. Nor is there if what's remembered is damaged, or doesn't win that level, and nothing else is lost then.
+- A win's winding that doesn't fit in storage lasts in its tab until a reload, with no notice. Nothing gives up its room to it. After the reload the level has the last one that fitted, unless that had to make room for a win.
 
 ### Chalk
 
@@ -56,6 +73,8 @@ The brief is in SPEC.md. It leaves these open, and the owner or the page has dec
 
 - While storage works, no win earns a star if its level was hinted since it was last won, or if its winding was kept from a hinted visit.
 - A winding that comes back is one that the player made on that level, and is lawful, whatever storage holds.
+- **How I won** only ever shows a winding with which the player won that level, and biting it wins again.
+- An earlier version's saves open as before, and every link opens the same level.
 - Saving a winding, a hint or chalk never costs a win or a star.
 - The customers shown on the ledge are just those that the bite then serves, with the same pieces.
 - Chalk never changes the string or what a bite does.
