@@ -16,6 +16,9 @@ pub type Phase = winding | lunging | snapped | counted
 // What the butcher has to say about the player's last move.
 pub type Remark = patter | snagged(Snag) | no_peg_that_way | hinted(Hint)
 
+// A winding that won, and whether it was a hinted win.
+pub data Win { wound: Winding, was_hinted: Bool }
+
 pub type Round {
   pub readonly bill: Bill,
   pub readonly level: Level,
@@ -24,24 +27,37 @@ pub type Round {
   pub readonly remark: Remark = :patter,
   pub readonly was_hinted: Bool = false,
   pub readonly chalk: Chalk,
+  pub readonly last_win: Win?,
 }
   // A win is saved under the bill, so that has to name the level that's being played.
   claim @level == @bill.level_to_play()
   claim @wound.board == @level.known_winding.board
   // No hint is on show without being counted.
   claim if @remark is :hinted(_) { @was_hinted }
-  // A hint stays counted for the rest of the round, and no other move counts as one.
+  // A hint stays counted for the rest of the round, and no other move counts as one, except that
+  // a hinted win brings its hint back with it.
   claim every method { @bill == old @bill and (@was_hinted or not old @was_hinted) }
-  claim every method except [ask_for_hint, count_hint] { @was_hinted == old @was_hinted }
+  claim every method except [ask_for_hint, count_hint, show_win] { @was_hinted == old @was_hinted }
   // Every mark is between two sausages, and nothing but chalking and wiping changes the marks.
   claim every joint in @chalk.joints { 0 < joint < @wound.board.links.size }
   claim every method except [toggle_mark, wipe_chalk] { identical(@chalk, old @chalk) }
+  // The last win's winding wins this level, and only a bite can change which that is.
+  claim if @last_win is some(win) {
+    win.wound.board == @wound.board and @level.is_solved_by(win.wound)
+  }
+  claim every method except [next_phase] { identical(@last_win, old @last_win) }
   // Once the crocodile has started, nothing changes but the bite's own progress.
   claim every method except [next_phase] {
     @phase == old @phase and if old @phase != :winding { identical(self, old self) }
   }
 
-pub fn Round.new(bill: Bill, is_level_hinted: Bool, draft: Draft?, chalk: Chalk? = none) -> Round {
+pub fn Round.new(
+  bill: Bill,
+  is_level_hinted: Bool,
+  draft: Draft?,
+  chalk: Chalk? = none,
+  won: Draft? = none,
+) -> Round {
   claim result.bill == bill and result.phase == :winding and result.remark == :patter
   claim result.was_hinted == (is_level_hinted or draft?.was_hinted == true)
 
@@ -60,6 +76,11 @@ pub fn Round.new(bill: Bill, is_level_hinted: Bool, draft: Draft?, chalk: Chalk?
     result.chalk.joints.is_empty()
   }
 
+  // The last win is the whole of the one that was remembered for this level, with its hint.
+  claim if result.last_win is some(win) {
+    won == Draft { level: bill.label(), pegs: win.wound.wound_pegs(), was_hinted: win.was_hinted }
+  }
+
   level = bill.level_to_play()
   var wound = level.start()
   if draft is some(kept) and kept.level == bill.label() {
@@ -69,10 +90,18 @@ pub fn Round.new(bill: Bill, is_level_hinted: Bool, draft: Draft?, chalk: Chalk?
   Round {
     bill,
     wound,
+    last_win: read_win(bill, level, won),
     level,
     was_hinted: is_level_hinted or draft?.was_hinted == true,
     chalk: if chalk is some(kept) and kept.fits(wound.board.links) { kept } else { no_chalk },
   }
+}
+
+fn read_win(bill: Bill, level: Level, won: Draft?) -> Win? {
+  kept = try won
+  if kept.level != bill.label() { return none }
+  wound = try Winding.through(level.known_winding.board, kept.pegs)
+  if level.is_solved_by(wound) { Win { wound, was_hinted: kept.was_hinted } } else { none }
 }
 
 pub fn Round.draft(self) -> Draft {
@@ -88,8 +117,8 @@ pub proof fn comes_back_as_it_was(left: Round, bill: Bill, is_level_hinted: Bool
   }
 }
 
-// Pulls the string to a free peg, or takes it back to one that it's already round. Every move comes
-// through here.
+// Pulls the string to a free peg, or takes it back to one that it's already round. Every move but
+// `show_win` comes through here.
 pub fn Round.choose(edit self, peg: Spot) {
   claim if old @phase == :winding {
     was = old @wound
@@ -173,6 +202,34 @@ pub fn Round.start_over(edit self) {
   @choose(copy @wound.board.hook)
 }
 
+pub fn Round.can_show_win(self) -> Bool {
+  @phase == :winding and @last_win is some(win) and win.wound.joints != @wound.joints
+}
+
+// Puts the last win's winding on the pegs.
+pub fn Round.show_win(edit self) {
+  claim if old @phase == :winding
+      and @last_win is some(win)
+      and win.wound.joints != old @wound.joints {
+    @wound == win.wound
+      and @remark == :patter
+      and @was_hinted == (old @was_hinted or win.was_hinted)
+  } else {
+    identical(self, old self)
+  }
+
+  // Biting what it shows wins again, and earns no star that the last win didn't.
+  claim if @wound != old @wound {
+    is_won(self) and (@was_hinted or @last_win?.was_hinted == false)
+  }
+
+  if not @can_show_win() { return }
+  win = @last_win else panic("there's a win to show")
+  @wound = win.wound
+  @remark = :patter
+  if win.was_hinted { @was_hinted = true }
+}
+
 pub fn Round.ask_for_hint(edit self) {
   claim @was_hinted == (old @was_hinted or old @phase == :winding)
   claim if old @phase == :winding { @remark is :hinted(_) }
@@ -236,6 +293,16 @@ pub fn Round.hinted_peg(self) -> Spot? {
 pub fn Round.next_phase(edit self) {
   claim identical(@wound, old @wound)
   claim Int(@phase) == (Int(old @phase) + 1) % Phase.all.size
+  claim if @phase == :counted and is_won(self) {
+    @last_win == Win { wound: @wound, was_hinted: @was_hinted }
+  } else {
+    identical(@last_win, old @last_win)
+  }
+
+  // This waits for the count, so that a first win's new button doesn't give the verdict away.
+  if @phase == :snapped and @level.is_solved_by(@wound) {
+    @last_win = Win { wound: @wound, was_hinted: @was_hinted }
+  }
 
   @remark = :patter
   @phase = match @phase {

@@ -12,6 +12,7 @@ type Move =
   | next_phase
   | toggle_mark(joint: u8)
   | wipe_chalk
+  | show_win
 
 fn make(edit round: Round, move: Move) {
   pegs = copy round.wound.board.pegs
@@ -25,6 +26,7 @@ fn make(edit round: Round, move: Move) {
     :next_phase => round.next_phase()
     :toggle_mark(joint) => round.toggle_mark(Int(joint) % 30)
     :wipe_chalk => round.wipe_chalk()
+    :show_win => round.show_win()
   }
 }
 
@@ -106,4 +108,57 @@ test "a draft from the first version that kept them still opens" {
   )
   round = Round(:level(1), false, draft)
   expect round.wound.wound_pegs() == [at(4, 2), at(8, -2)] and round.was_hinted
+}
+
+fn winning_draft(bill: Bill, was_hinted: Bool) -> Draft {
+  Draft { level: bill.label(), pegs: bill.level_to_play().known_winding.wound_pegs(), was_hinted }
+}
+
+test "whatever moves came first, a remembered win can be shown, with its hint" (
+  number: LevelNumber,
+  was_hinted: Bool,
+  moves: List<Move>,
+) {
+  set_time_limit(2m)
+  bill = Bill.level(number)
+  var round = Round(bill, false, none, won: winning_draft(bill, was_hinted))
+  expect round.wound.laid_count() == 0 and not round.was_hinted
+  for move in moves { make(edit round, move) }
+  while round.phase != :winding { round.next_phase() }
+  before = copy round
+  round.show_win()
+  expect round.forecast().is_sold_out() and not round.can_show_win() and round.chalk == before.chalk
+  if round.wound != before.wound and was_hinted { expect round.was_hinted }
+}
+
+test "a remembered winding is dropped unless it's this level's, is lawful and wins" {
+  won = winning_draft(:level(2), true)
+  expect Round(:level(2), false, none, won: won).can_show_win()
+  for damaged in [
+    Draft { ..won, level: "Encore 2" },
+    Draft { ..won, pegs: [] },
+    Draft { ..won, pegs: won.pegs[..1] },
+    Draft { ..won, pegs: won.pegs[..3] },
+    Draft { ..won, pegs: won.pegs[1..] },
+    Draft { ..won, pegs: won.pegs + [won.pegs[1]] },
+    Draft { ..winning_draft(:level(1), true), level: "Level 2" },
+  ] {
+    expect Round(:level(2), false, none, won: damaged) == Round(:level(2), false, none)
+  }
+}
+
+test "a win becomes the last win at its count, and a miss leaves that alone" {
+  var round = Round(:level(1), false, winning_draft(:level(1), false))
+  answer = copy round.wound
+  for _ in 0..3 {
+    expect round.last_win is none
+    round.next_phase()
+  }
+
+  expect round.last_win == Win { wound: answer, was_hinted: false }
+  round.next_phase()
+  round.step_back()
+  for _ in 0..4 { round.next_phase() }
+  round.show_win()
+  expect round.wound == answer
 }
