@@ -26,11 +26,12 @@ claim never uses Round.new except [game.begin_visit]
 claim never uses memory.forget except [game.save_win]
 claim never uses memory.lend_room except [game.save_win]
 
-// No move costs a star but Hint, though a bite counts another tab's.
+// No move costs a star but Hint or showing a hinted win, though a bite counts another tab's hint.
 claim never uses Round.count_hint except [game.take_bite]
 
 // A win is only saved at a bite, which save_win requires to be exact.
 claim never uses game.save_win except [game.take_bite]
+claim never uses memory.keep_answer except [game.save_win]
 claim never uses Storage.set except [game.save_win, memory.write, sounds.toggle]
 
 view Page() {

@@ -8,6 +8,7 @@ pub type Control =
   | pull(Heading)
   | unwind
   | start_over
+  | show_win
   | hint
   | bite
   | tie_up

@@ -1,4 +1,4 @@
-// A half-finished winding, as the browser keeps it.
+// A half-finished winding, or one that won, as the browser keeps it.
 import json { Json }
 import ./grid { Spot }
 

@@ -32,7 +32,15 @@ fn opening_round() -> Round { begin_visit(@wanted_bill) }
 fn begin_visit(bill: Bill) -> Round {
   claim result.was_hinted or memory.is_hinted(bill) returned false
 
-  Round(bill, memory.is_hinted(bill), memory.kept_draft(bill), chalk: memory.kept_chalk(bill))
+  // An answer may have been stored for a win that couldn't be saved.
+  won = if @progress.has_solved(bill) { memory.kept_answer(bill) } else { none }
+  Round(
+    bill,
+    memory.is_hinted(bill),
+    memory.kept_draft(bill),
+    chalk: memory.kept_chalk(bill),
+    won: won,
+  )
 }
 
 task follow_address {
@@ -50,7 +58,7 @@ task name_opening_encore {
 }
 
 pub fn run(control: Control) {
-  laid_before = @round.wound.laid_count()
+  joints_before = @round.wound.joints
   chalk_before = @round.chalk
   match control {
     :choose(peg) => @round.choose(peg)
@@ -58,6 +66,7 @@ pub fn run(control: Control) {
     :pull(heading) => @round.pull(heading)
     :unwind => @round.step_back()
     :start_over => @round.start_over()
+    :show_win => @round.show_win()
     :hint => give_hint()
     :bite => if @round.phase == :winding { take_bite() }
     :tie_up => if @round.phase == :counted { @round.next_phase() }
@@ -70,12 +79,11 @@ pub fn run(control: Control) {
     @is_chalk_cleared = false
   }
 
-  laid = @round.wound.laid_count()
-  if laid == laid_before { return }
+  if @round.wound.joints == joints_before { return }
   memory.keep_move(@round)
   if @is_chalk_cleared { memory.restore_chalk(@round) }
   @is_chalk_cleared = false
-  sounds.pluck(laid)
+  sounds.pluck(@round.wound.laid_count())
 }
 
 fn give_hint() {
@@ -113,6 +121,9 @@ fn save_win(won: Round) {
 
   memory.forget(won.bill)
   if not try_to_save(won) { memory.lend_room(() => try_to_save(won)) }
+
+  // This comes last, so that it can't take the win's room.
+  memory.keep_answer(won)
 }
 
 // Returns false if the win wasn't saved.

@@ -30,6 +30,10 @@ pub view Help(on.close) {
           "Every level can be done. Solve one without a hint, and you get a star. A hint loses you that star until you've won the level, even if you start over, reload or use another tab. To win it after that, come back to the level and solve it with no hint. A star that you have is yours to keep."
         </p>
         <p>
+          <b>"How I won. "</b>
+          "On a level that you've won, this button puts the winding of your latest win back on the pegs, in place of the one that's there. You can unwind it, wind on or bite. If that win had a hint, showing it counts as that hint again, so leave the button alone if you've come back for the star."
+        </p>
+        <p>
           <b>"Chalk. "</b>
           "To plan ahead, press the joints on the slate where you want the string to break, and see who'd take each planned piece. Press a mark again to rub it out, or Wipe chalk to clear them all. On a small screen, the Chalk button opens the slate. By keyboard, Tab or the arrows go from joint to joint, and Space chalks one."
         </p>

@@ -1,4 +1,5 @@
-// What the browser remembers of a level until it's next won: its hint, its winding and its chalk.
+// What the browser remembers of a level until it's next won: its hint, its winding, its chalk and
+// its answer, which is the winding of its last win.
 //
 // Each thing has a key of its own, apart from the wins. So saving one never rewrites another, even
 // if two tabs save at the same moment.
@@ -8,7 +9,7 @@ import ./chalk { Chalk }
 import ./draft { Draft }
 import ./programme { Bill }
 import ./progress
-import ./round { Round }
+import ./round { Round, is_won }
 
 const key_prefix = "unfinished/"
 const chalk_prefix = "chalk/"
@@ -45,6 +46,7 @@ fn store(name: Str, text: Str?) {
   }
 }
 
+fn answer_name(bill: Bill) -> Text { "answer/{bill.label()}" }
 fn hint_name(bill: Bill) -> Text { "hint/{bill.label()}" }
 fn draft_name(bill: Bill) -> Text { "winding/{bill.label()}" }
 fn chalk_name(bill: Bill) -> Text { "{chalk_prefix}{bill.label()}" }
@@ -77,6 +79,14 @@ pub fn keep_chalk(chalked: Round) {
 // Keeps the chalk that a win cleared, unless another tab has changed it since.
 pub fn restore_chalk(won: Round) {
   if recall(chalk_name(won.bill)) is none and not won.chalk.joints.is_empty() { keep_chalk(won) }
+}
+
+pub fn kept_answer(bill: Bill) -> Draft? { json.try_decode<Draft>(try recall(answer_name(bill))) }
+
+pub fn keep_answer(won: Round) {
+  proved require is_won(won)
+
+  store(answer_name(won.bill), json.encode(won.draft()))
 }
 
 pub fn forget(bill: Bill) {

@@ -31,9 +31,10 @@ pub view Show() {
         if tally.is_sold_out() {
           <Applause/>
         } else {
-          <button class="big" autofocus on.click={game.run(:tie_up)}>
+          <button class="big tie-up" autofocus on.click={game.run(:tie_up)}>
             "Tie them up and try again"
           </button>
+          <HowIWon/>
         }
       } else {
         <WindingButtons/>
@@ -57,6 +58,7 @@ view Applause() {
   </button>
   <div class="tools">
     <button on.click={game.run(:tie_up)}><Icon name={icons.undo_2}/>"See my winding"</button>
+    <HowIWon/>
   </div>
 }
 
@@ -74,5 +76,18 @@ view WindingButtons() {
     <button disabled={game.round.phase != :winding} on.click={game.run(:hint)}>
       <Icon name={icons.lightbulb}/>"Hint"
     </button>
+    <HowIWon/>
   </div>
+}
+
+view HowIWon() {
+  if game.round.last_win is not none {
+    <button
+      class="how-i-won"
+      disabled={not game.round.can_show_win()}
+      on.click={game.run(:show_win)}
+    >
+      <Icon name={icons.trophy}/>"How I won"
+    </button>
+  }
 }
