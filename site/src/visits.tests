@@ -13,13 +13,25 @@ with test_tabs
 // The windings that win levels 1 and 2. No other is tried, so a count of pegs says what's wound.
 const answers: List<List<Spot>> = [[at(8, -2), at(12, 2)], [at(5, -1), at(7, -1), at(10, 2)]]
 
-type Step = hint | wind | unwind | start_over | bite | win | reload | change_level | chalk | wipe
+type Step =
+  | hint
+  | wind
+  | unwind
+  | start_over
+  | bite
+  | win
+  | reload
+  | change_level
+  | chalk
+  | wipe
+  | show_win
 
 data Memory {
   wound: Int = 0,
   is_hinted: Bool = false,
   is_won: Bool = false,
   has_star: Bool = false,
+  was_win_hinted: Bool = false,
   marks: Set<Int>? = none,  // This is none if nobody has chalked or wiped since the last win.
 }
 
@@ -29,11 +41,20 @@ data Visit {
   is_hinted: Bool = false,
   marks: Set<Int> = Set(),
   has_just_won: Bool = false,
+  is_won: Bool = false,
+  was_win_hinted: Bool = false,
 }
 
 fn begin_visit(tab: BrowserTab, level: Int, memory: Memory) -> Visit {
   expect remark(tab) == programme.scripts[level - 1].patter and tab.count(css(".hint")) == 0
-  Visit { level, wound: memory.wound, is_hinted: memory.is_hinted, marks: memory.marks else Set() }
+  Visit {
+    level,
+    wound: memory.wound,
+    is_hinted: memory.is_hinted,
+    marks: memory.marks else Set(),
+    is_won: memory.is_won,
+    was_win_hinted: memory.was_win_hinted,
+  }
 }
 
 fn move_string(wound: Int, edit visit: Visit, edit memory: Memory) {
@@ -64,7 +85,14 @@ fn bite(tab: BrowserTab, edit visit: Visit, edit memory: Memory) {
   if visit.wound < answers[visit.level - 1].size { return tab.click("Tie them up and try again") }
 
   visit.is_hinted = visit.is_hinted or memory.is_hinted
-  memory = Memory { is_won: true, has_star: memory.has_star or not visit.is_hinted }
+  memory = Memory {
+    is_won: true,
+    has_star: memory.has_star or not visit.is_hinted,
+    was_win_hinted: visit.is_hinted,
+  }
+
+  visit.is_won = true
+  visit.was_win_hinted = visit.is_hinted
   expect remark(tab).contains("a star for needing no hint") == not visit.is_hinted
   visit.has_just_won = true
   tab.click("See my winding")
@@ -104,6 +132,11 @@ fn take_step(tab: BrowserTab, step: Step, edit visit: Visit, edit memories: List
       visit.marks.clear()
       change_chalk(edit visit, edit memory)
     }
+    :show_win => if visit.is_won and visit.wound != answer_size {
+      tab.click("How I won")
+      if visit.was_win_hinted { visit.is_hinted = true }
+      move_string(answer_size, edit visit, edit memory)
+    }
     :reload => {
       tab.reload()
       visit = begin_visit(tab, level, memory)
@@ -125,12 +158,18 @@ test "through reloads, levels and tabs, windings and chalk come back, and only u
   first.visit("/?level=1")
   tabs = [first, open_tab("/?level=1")]
   var visits = List.filled(2, Visit { level: 1 }), memories = List.filled(2, Memory {})
-  for _ in 0..75 {
+  for _ in 0..85 {
     (which, step) = (rng.below(2), Step.all[rng.below(Step.all.size)])
     take_step(tabs[which], step, edit visits[which], edit memories)
     for i, tab in tabs {
       expect wound_count(tab) == visits[i].wound
       expect tab.count(css(".joint[aria-pressed=true]")) == visits[i].marks.size
+      expect tab.is_visible("How I won") == visits[i].is_won
+      if visits[i].is_won {
+        expect tab.is_disabled("How I won")
+          == (visits[i].wound == answers[visits[i].level - 1].size)
+      }
+
       for joint in visits[i].marks {
         expect tab.attribute(css("#joint-{joint}"), "aria-pressed") == "true"
       }
