@@ -120,7 +120,7 @@ fn save_win(won: Round) {
   proved require is_won(won)
 
   memory.forget(won.bill)
-  if not try_to_save(won) { memory.lend_room(() => try_to_save(won)) }
+  if not try_to_save(won) { memory.lend_room(won.bill, () => try_to_save(won)) }
 
   // This comes last, so that it can't take the win's room.
   memory.keep_answer(won)

@@ -13,6 +13,7 @@ import ./round { Round, is_won }
 
 const key_prefix = "unfinished/"
 const chalk_prefix = "chalk/"
+const answer_prefix = "answer/"
 
 // Something that didn't fit. It lasts until a reload, or until another tab replaces what's stored.
 data Unsaved { text: Text?, in_place_of: Text? }
@@ -46,7 +47,7 @@ fn store(name: Str, text: Str?) {
   }
 }
 
-fn answer_name(bill: Bill) -> Text { "answer/{bill.label()}" }
+fn answer_name(bill: Bill) -> Text { "{answer_prefix}{bill.label()}" }
 fn hint_name(bill: Bill) -> Text { "hint/{bill.label()}" }
 fn draft_name(bill: Bill) -> Text { "winding/{bill.label()}" }
 fn chalk_name(bill: Bill) -> Text { "{chalk_prefix}{bill.label()}" }
@@ -95,12 +96,12 @@ pub fn forget(bill: Bill) {
   store(hint_name(bill), none)
 }
 
-// Takes out of storage everything whose name starts this way.
-fn take_out(start: Str) -> List<(Text, Text)> {
+// Takes out of storage everything whose name is chosen.
+fn take_out(is_chosen: fn(Str) -> Bool) -> List<(Text, Text)> {
   var lent = List<(Text, Text)>()
   for key in Storage.keys(:local) {
     name = key.strip_prefix(key_prefix) else continue
-    if not name.starts_with(start) { continue }
+    if not is_chosen(name) { continue }
     text = stored(name) else continue
 
     // A browser that refuses even an empty text would never take this one back.
@@ -115,20 +116,26 @@ fn give_up(name: Str, text: Str) {
   @unsaved[name] = Unsaved { text: newest, in_place_of: none }
 }
 
-// Takes the chalk out of storage while a win is saved, and everything else if that isn't enough.
-// Then it puts back what fits. The keys are sorted, so the hints go back before the windings, and
-// chalk only goes back if all of those have.
-pub fn lend_room(save_win: fn() -> Bool) {
-  chalk = take_out(chalk_prefix)
-  var is_rest_back = true
+// Takes the chalk out of storage while a win is saved. If that isn't enough, it takes all but the
+// other levels' answers, and at last those too. Then it puts back what fits. The keys are sorted,
+// so the hints go back before the windings, and chalk only goes back if all else has.
+pub fn lend_room(won: Bill, save_win: fn() -> Bool) {
+  chalk = take_out(name => name.starts_with(chalk_prefix))
+  var rest = List<(Text, Text)>()
   if not save_win() {
-    rest = take_out("")
-    _ = save_win()
-    for (name, text) in rest {
-      if write(name, text) { continue }
-      give_up(name, text)
-      is_rest_back = false
+    rest = take_out(name => not name.starts_with(answer_prefix))
+    rest += take_out(name => name == answer_name(won))
+    if not save_win() {
+      rest = take_out(_ => true) + rest
+      _ = save_win()
     }
+  }
+
+  var is_rest_back = true
+  for (name, text) in rest {
+    if write(name, text) { continue }
+    give_up(name, text)
+    is_rest_back = false
   }
 
   for (name, text) in chalk {

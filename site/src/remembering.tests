@@ -1,10 +1,13 @@
 // What the page remembers of a level between visits.
+import json
 import test_tabs { BrowserTab, css, open_tab, role, wait }
+import ./draft { Draft }
 import ./playing {
   Award, award, bite_and_wait, chalk, go_to_level, marks, press_pegs, remark, warns_of_unsaved_win,
   wound_count,
 }
 import ./programme
+import ./progress { Progress }
 import ./samples { at }
 
 with test_tabs
@@ -398,4 +401,77 @@ test "if a winding has to give up its room to a win, so has all the chalk" {
   win_first_level(tab)
   tab.visit("/?level=2")
   expect wound_count(tab) == 0 and marks(tab).is_empty() and award(tab, 1) == :star
+}
+
+test "with storage full, a win's winding lasts in its tab, and a reload finds the last that fitted" {
+  tab = open_tab("/?level=8")
+  press_pegs(tab, [at(5, 1), at(3, 1), at(6, -2), at(8, -2), at(13, 3)])
+  bite_and_wait(tab)
+  tab.click("See my winding")
+  press_pegs(tab, [at(14, 2)])
+  tab.set_storage_full(true)
+  bite_and_wait(tab)
+  go_to_level(tab, 1)
+  tab.back()
+  tab.click("How I won")
+  expect wound_count(tab) == 6
+  tab.reload()
+  tab.click("How I won")
+  expect wound_count(tab) == 5
+}
+
+test "a win's winding that doesn't fit gets no notice, and takes nothing else's room" {
+  tab = open_tab("/?level=2")
+  chalk(tab, [2])
+  go_to_level(tab, 1)
+  leave_room(tab, 100)
+  win_first_level(tab)
+  expect not tab.has_text(css("body"), "couldn't be saved")
+  go_to_level(tab, 2)
+  tab.back()
+  expect tab.is_enabled("How I won")
+  tab.reload()
+  expect not tab.is_visible("How I won") and award(tab, 1) == :star
+  go_to_level(tab, 2)
+  expect marks(tab) == ["Joint 2, ahead"]
+}
+
+// These wins are stored by hand, since a real one adds a note that `leave_room` can't count.
+fn store_wins(tab: BrowserTab, numbers: [programme.LevelNumber]) {
+  bills = numbers.map(number => programme.Bill.level(number))
+  tab.store(:local, "progress", json.encode(Progress {
+    solved: Set.of(bills.map(it => it.label())),
+  }))
+
+  for bill in bills {
+    pegs = bill.level_to_play().known_winding.wound_pegs()
+    answer = Draft { level: bill.label(), pegs, was_hinted: true }
+    tab.store(:local, "unfinished/answer/{bill.label()}", json.encode(answer))
+  }
+}
+
+test "another level's remembered winding gives up its room to a win, but only if nothing else can" {
+  set_time_limit(2m)
+  tab = open_tab("/?level=3")
+  store_wins(tab, [2])
+  other = each("Hint", "Joint 1", "")
+  if other != "" { tab.click(other) }
+  go_to_level(tab, 1)
+  leave_room(tab, 0)
+  win_first_level(tab)
+  expect not warns_of_unsaved_win(tab)
+  go_to_level(tab, 2)
+  expect tab.is_enabled("How I won")
+  tab.reload()
+  expect tab.is_visible("How I won") == (other != "")
+  expect award(tab, 1) == :star and award(tab, 2) == :tick
+}
+
+test "a level's own remembered winding gives up its room to a new win before another level's does" {
+  tab = open_tab("/?level=1")
+  store_wins(tab, [1, 2])
+  leave_room(tab, 0)
+  win_first_level(tab)
+  tab.visit("/?level=2")
+  expect award(tab, 1) == :star and tab.is_enabled("How I won")
 }
