@@ -111,3 +111,12 @@ pub fn marks(tab: BrowserTab) -> List<Text> {
 }
 
 pub fn plan_summary(tab: BrowserTab) -> Text { tab.texts(css(".summary span")).join(" ") }
+
+pub fn expect_in_sight(tab: BrowserTab, selector: Str, width: Int, height: Int) {
+  boxes = tab.bounding_boxes(css(selector))
+  expect not boxes.is_empty()
+  for box in boxes {
+    expect box.x >= 0.0 and box.x + box.width <= F64(width)
+    expect box.y >= 0.0 and box.y + box.height <= F64(height)
+  }
+}

@@ -46,6 +46,7 @@ hgroup h2 { margin: 0; color: var(--cream); font: 700 1.6rem/1.15 var(--font-hea
 .prompt-corner { grid-area: corner; display: grid; align-content: start; gap: 0.6rem; }
 
 .remark {
+  grid-column: 1 / -1;
   min-height: 3lh;
   margin: 0;
   color: var(--cream);
@@ -76,6 +77,21 @@ hgroup h2 { margin: 0; color: var(--cream); font: 700 1.6rem/1.15 var(--font-hea
 
 .tools { display: flex; gap: 0.5rem; }
 .tools button { flex: 1 1 auto; padding-inline: 0.5rem; }
+
+/* How I won adds no row. To make room, the buttons beside it have their words under their icons. */
+.tools:has(.how-i-won) button, .how-i-won {
+  flex-direction: column;
+  gap: 1px;
+  min-width: 44px;
+  padding-block: 2px;
+  font-size: 0.8rem;
+  line-height: 1.1;
+  white-space: nowrap;
+}
+
+.prompt-corner:has(> .how-i-won) { grid-template-columns: 1fr auto; }
+.prompt-corner > .how-i-won { padding-inline: 0.5rem; }
+.tie-up { padding: 0 0.4rem; }
 
 /* For a finger, the slate takes two rows. */
 @media (pointer: coarse) {
@@ -122,6 +138,7 @@ hgroup h2 { margin: 0; color: var(--cream); font: 700 1.6rem/1.15 var(--font-hea
   .remark, .unsaved { grid-column: 1 / -1; font-size: 0.85rem; line-height: 1.15; }
   .remark { min-height: 2lh; }
   .big { min-height: 2.5rem; padding-inline: 0.5rem; font-size: 1.05rem; }
+  .how-i-won { min-height: 2.5rem; }
   .big:last-child { grid-column: 1 / -1; }
   .tools { gap: 0.25rem; }
   .tools button { gap: 0.25rem; min-height: 2.5rem; padding-inline: 0.35rem; font-size: 0.8rem; }

@@ -1,7 +1,7 @@
 import test_tabs { BrowserTab, css, open_blank_tab, open_tab, role, wait }
 import ./layout
 import ./playing {
-  award, bite_and_wait, chalk, click_pegs, labels, marks, plan_summary, press_pegs, remark,
+  award, bite_and_wait, chalk, click_pegs, expect_in_sight, labels, marks, plan_summary, press_pegs, remark,
   wind_two_fours, wound_count,
 }
 import ./samples { at }
@@ -131,15 +131,6 @@ test "a narrow window's panel says all that the slate does in a wide one" {
   tab.click("Wipe chalk")
   tab.press("escape")
   expect plan_summary(tab) == no_plan and tab.is_focused("Chalk")
-}
-
-fn expect_in_sight(tab: BrowserTab, selector: Str, width: Int, height: Int) {
-  boxes = tab.bounding_boxes(css(selector))
-  expect not boxes.is_empty()
-  for box in boxes {
-    expect box.x >= 0.0 and box.x + box.width <= F64(width)
-    expect box.y >= 0.0 and box.y + box.height <= F64(height)
-  }
 }
 
 test "on a phone, every joint is easy to hit with a finger, with the orders in sight" {
