@@ -82,9 +82,15 @@ dialog.poster {
   .marquee { max-width: 53rem; padding: 0.25rem 0.5rem; }
 }
 
-@media (min-width: 701px) and (max-height: 600px) and (orientation: landscape) {
+@media (min-width: 660px) and (max-height: 600px) and (orientation: landscape) {
+  :root { --side-width: 21.5rem; }
   .marquee { max-width: none; padding: 0.15rem 0.5rem; }
   .marquee h1 { font-size: 1.3rem; }
+}
+
+/* A small phone that's held sideways has less room beside the booth. */
+@media (min-width: 660px) and (max-width: 700px) and (max-height: 600px) {
+  :root { --side-width: 19rem; }
 }
 
 @media (prefers-reduced-motion: reduce) {

@@ -39,7 +39,7 @@
   .coiled { font-size: 0.75rem; }
 }
 
-@media (max-width: 560px), (min-width: 701px) and (max-width: 940px) and (max-height: 600px) {
+@media (max-width: 560px), (min-width: 660px) and (max-width: 940px) and (max-height: 600px) {
   .long .links svg { rotate: -52deg; scale: 1.6 0.7; }
   .long .links svg:nth-child(even) { rotate: 52deg; }
 }

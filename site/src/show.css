@@ -116,7 +116,7 @@ hgroup h2 { margin: 0; color: var(--cream); font: 700 1.6rem/1.15 var(--font-hea
 }
 
 /* A phone that's held sideways has the booth on the left, and everything else beside it. */
-@media (min-width: 701px) and (max-height: 600px) and (orientation: landscape) {
+@media (min-width: 660px) and (max-height: 600px) and (orientation: landscape) {
   .show {
     --stage-height: max(14rem, 100dvh - 9.25rem);
     grid-template:
@@ -124,7 +124,7 @@ hgroup h2 { margin: 0; color: var(--cream); font: 700 1.6rem/1.15 var(--font-hea
       "booth orders" auto
       "booth corner" auto
       "booth slate" 1fr
-      / minmax(0, 1fr) 21.5rem;
+      / minmax(0, 1fr) var(--side-width);
     gap: 0.25rem 0.75rem;
     padding: 0 0.5rem 0.25rem;
   }
@@ -142,4 +142,9 @@ hgroup h2 { margin: 0; color: var(--cream); font: 700 1.6rem/1.15 var(--font-hea
   .big:last-child { grid-column: 1 / -1; }
   .tools { gap: 0.25rem; }
   .tools button { gap: 0.25rem; min-height: 2.5rem; padding-inline: 0.35rem; font-size: 0.8rem; }
+}
+
+@media (min-width: 660px) and (max-width: 700px) and (max-height: 600px) {
+  hgroup h2 { font-size: 1rem; }
+  .tools:has(.how-i-won) button { padding-inline: 0.25rem; font-size: 0.75rem; }
 }

@@ -235,7 +235,7 @@ fn expect_all_in_sight(tab: BrowserTab, width: Int, height: Int) {
 
 test "on a phone, the largest level is all in sight with the button, and after a win or a miss" {
   set_time_limit(2m)
-  (width, height) = each((390, 800), (800, 380))
+  (width, height) = each((390, 800), (800, 380), (667, 375))
   tab = open_on_phone(18, width, height)
   answer = programme.scripts[17].level().known_winding.wound_pegs()[1..]
   win(tab, answer)
@@ -260,7 +260,7 @@ fn places(tab: BrowserTab) -> List<(F64, F64)> {
 
 test "on a phone, the button pushes nothing down" {
   set_time_limit(2m)
-  (width, height) = each((320, 800), (390, 800), (800, 380))
+  (width, height) = each((320, 800), (390, 800), (800, 380), (667, 375))
   tab = open_on_phone(1, width, height)
   without_button = places(tab)
   tab.reload()

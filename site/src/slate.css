@@ -92,7 +92,15 @@ header, footer { display: flex; align-items: center; gap: 0.5rem; margin: 0; pad
   .summary span { display: block; }
 }
 
-@media (min-width: 701px) and (max-height: 600px) and (orientation: landscape) {
-  .panel { width: calc(100vw - 22.5rem); }
+@media (min-width: 660px) and (max-height: 600px) and (orientation: landscape) {
+  .panel { width: calc(100vw - var(--side-width) - 1rem); }
   .panel .cell { height: 62px; }
+}
+
+/* This leaves room for seven joints in a row, and for the longest string's four rows. */
+@media (min-width: 660px) and (max-width: 700px) and (max-height: 600px) {
+  .panel { padding-block: 0.1rem; }
+  .panel .summary { font-size: 0.8rem; }
+  .panel .joints { row-gap: 0; margin-block: 0; padding: 0 1.45rem 0 0.15rem; }
+  .on-page .summary { font-size: 0.8rem; }
 }

@@ -1,8 +1,8 @@
 import test_tabs { BrowserTab, css, open_blank_tab, open_tab, role, wait }
 import ./layout
 import ./playing {
-  award, bite_and_wait, chalk, click_pegs, expect_in_sight, labels, marks, plan_summary, press_pegs, remark,
-  wind_two_fours, wound_count,
+  award, bite_and_wait, chalk, click_pegs, expect_in_sight, labels, marks, plan_summary, press_pegs,
+  remark, wind_two_fours, wound_count,
 }
 import ./samples { at }
 
@@ -135,7 +135,7 @@ test "a narrow window's panel says all that the slate does in a wide one" {
 
 test "on a phone, every joint is easy to hit with a finger, with the orders in sight" {
   set_time_limit(2m)
-  (width, height) = each((390, 800), (800, 380))
+  (width, height) = each((390, 800), (800, 380), (667, 375))
   tab = open_blank_tab()
   tab.add_touch_screen()
   tab.visit("/?level=18")
@@ -163,6 +163,8 @@ test "the stage, the ledge, the orders, Bite! and the plan are in sight together
   (width, height, has_touch) = each(
     (800, 380, true),
     (800, 380, false),
+    (667, 375, true),
+    (667, 375, false),
     (390, 800, true),
     (1024, 768, true),
     (1280, 720, false),

@@ -231,7 +231,7 @@ fn open_on_touch_screen(width: Int, height: Int) -> BrowserTab {
 }
 
 test "on a small phone that's held sideways, a swipe can leave the stage" {
-  tab = open_on_touch_screen(667, 375)
+  tab = open_on_touch_screen(640, 360)
   tab.scroll_by(css("hgroup"), 0.0, 310.0)
   wait(1s)
   before = tab.bounding_box(css("#stage"))
@@ -248,7 +248,7 @@ test "on a small phone that's held sideways, a swipe can leave the stage" {
 test "on any touch screen, the whole stage fits, and leaves room for a finger to scroll" {
   set_time_limit(2m)
   tab = open_on_touch_screen(1280, 800)
-  for width in [320, 480, 568, 640, 700, 701, 844, 932, 1180] {
+  for width in [320, 480, 568, 640, 660, 700, 701, 844, 932, 1180] {
     for height in [260, 320, 375, 430, 568, 820] {
       tab.resize(width, height)
       stage = tab.bounding_box(css("#stage"))

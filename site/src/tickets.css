@@ -52,6 +52,12 @@
   .wish { display: flex; align-items: center; gap: 0.3rem; font-size: 0.8rem; }
 }
 
-@media (min-width: 701px) and (max-height: 600px) and (orientation: landscape) {
+@media (min-width: 660px) and (max-height: 600px) and (orientation: landscape) {
   .tickets { gap: 0.2rem 0.35rem; }
+}
+
+@media (min-width: 660px) and (max-width: 700px) and (max-height: 600px) {
+  .ticket { gap: 0.15rem; }
+  .portrait { width: 1.8rem; }
+  .sample { width: 1.35rem; }
 }
