@@ -53,7 +53,7 @@ The brief is in SPEC.md. It leaves these open, and the owner or the page has dec
 - The button is disabled from the start of a bite until the string is tied up again, and while that very winding is on the pegs. After a first win it appears with the applause.
 - If that win was hinted, its winding is one that was kept from a hinted visit. Showing it makes this visit hinted, and the hint counts against the level again, even after **Start over**. A visit that doesn't press the button can still earn the star.
 - There's no button on a level that the programme doesn't show as won, or that was only won before windings were remembered. Nor is there if what's remembered is damaged, or doesn't win that level, and nothing else is lost then.
-- A win's winding that doesn't fit in storage lasts in its tab until a reload, with no notice. Nothing gives up its room to it. After the reload the level has the last one that fitted, unless that had to make room for a win.
+- A win's winding that doesn't fit in storage lasts in its tab until a reload, with no notice. Nothing gives up its room to it. After the reload the level has the last one that fitted, unless that had to make room for a win. A level's old one gives up its room to that level's own win before any hint or winding does.
 
 ### Chalk
 
@@ -95,9 +95,10 @@ These hold for every board, string and list of orders.
 - **A mark** (chalk.stet) is ahead just until the string reaches it, and then met just when the bite would break there. The distance that's given is to the first mark that's ahead.
 - **Kept chalk** (round.stet), once it's been read, comes back whole if the string has every joint that it names, and otherwise not at all.
 - **Every level has a known winding** (level.stet), whose bite is exact. That's checked whenever a level is made, and the proof is that none can be made without the check.
-- **A hint** (solver.stet, round.stet, app.stet) says to bite just when the winding solves the level. The page only reaches the search by asking a round for a hint, which that round counts, or by having an encore made. No move forgets a hint, and no other move counts as one, though a bite may count another tab's. That includes any move that's added later.
+- **A hint** (solver.stet, round.stet, app.stet) says to bite just when the winding solves the level. The page only reaches the search by asking a round for a hint, which that round counts, or by having an encore made. No move forgets a hint, and no other move counts as one, though a bite may count another tab's, and showing a hinted win brings its hint back. That includes any move that's added later.
 - **Between visits** (game.stet, app.stet), every hint is passed to memory.stet, and a round begins hinted if that says its level is. Only saving a win has it forget a level.
 - **A kept winding** (round.stet, winding.stet) comes back lawful, unbitten and with the usual patter, whatever was stored. It's either at the hook, or round exactly the stored pegs, and then only on the level that they were stored for. If it was kept from a hinted visit, its round is hinted.
+- **How I won** (round.stet, memory.stet, app.stet) only puts up a lawful winding whose bite is exact, whatever was stored. That's the winding of the round's own latest win, or else goes round exactly the stored pegs, on the level that they were stored for. If that win was hinted, the round becomes hinted, and otherwise its hint is left as it was. It leaves the chalk, and does nothing during a bite or while that winding is on the pegs. Only the count of an exact bite changes a round's last win, and only saving a win passes one to memory.stet.
 - **A win is recorded** (progress.stet, game.stet, app.stet) only for a round whose bite is exact, under the name of the level that the round is on. Nothing on the page writes to storage but `save_win`, at such a bite, the sound's switch, and memory.stet, which never writes under the wins' key.
 - **Recording a win** adds a star just when the round had no hint. It never takes away an earlier win or star, or gives one to another level. Merging two tabs' saves keeps every win and star, and adds none.
 - **The list of encores** (progress.stet) has every won encore and the one that `first_unsolved` gives, once each and in numerical order, and no others.
@@ -108,7 +109,7 @@ These hold for every board, string and list of orders.
 - They take `Spot.is_hole` as the meaning of a hole. A test draws it out.
 - No claim covers the views, such as which peg or heading a click or a key means, the words for a snag or a plan, or that the ledge draws the customers that it's given.
 - The proofs stop at storage. That memory.stet gives back what it was given, that every move and every change to the chalk gets there, and that a winning bite looks for another tab's hint, is only tested. The compiler checks that only `opening_round` and `follow_address` begin a round, but when those run is only tested.
-- A lawful winding that someone writes into storage by hand, under its level's name, can't be told from one that the player made.
+- A lawful winding that someone writes into storage by hand, under its level's name, can't be told from one that the player made. The same goes for a winning one on a won level, and for whether it was hinted.
 - No claim stops a view from showing a level's known winding, or a hint from a copy of the round. None does.
 - That `save_win` passes the win to `record_win` and on to the browser, that it saves nothing else, and that every exact bite gets there, is only tested.
 - The claim at `save_win` relies on Stet's experimental model of a page.
@@ -121,6 +122,7 @@ These hold for every board, string and list of orders.
 - That following the hints leads to a win, and that none leads to a dead end or goes further back than it must.
 - The two refusals that only a key can get: that there's no peg that way, or that it's already wound.
 - That a lawful winding does come back, and that hints, windings, chalk and stars follow the rules through reloads, other levels and two tabs. A plain model checks that on random runs of steps.
+- That a win's winding does come back, that it's the latest from any tab, that showing it is kept as a move, and when the button is there and enabled. The same model checks the button and its stars.
 - That hints ignore chalk, which pieces are flagged as unwanted, and the size of the pieces on the counter.
 - Which level the game picks up at, which encore is the first unsolved, that an existing save keeps its meaning, and what happens when storage is full or damaged, or two tabs save, or both. That includes the applause's warning, and giving up room to a win, which is tried against Chromium's real quota.
 - All else that the page shows and does: the drawing, the ledge, the slate, the tickets, the count, clicks, drags, touch, keys, the focus, addresses and small windows.

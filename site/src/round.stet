@@ -117,6 +117,23 @@ pub proof fn comes_back_as_it_was(left: Round, bill: Bill, is_level_hinted: Bool
   }
 }
 
+// Remembering a win and showing it later never puts up another winding, or sheds that win's hint.
+pub proof fn shows_the_win_as_it_was(won: Round, bill: Bill, is_hinted: Bool, draft: Draft?) {
+  claim if Round.new(bill, is_hinted, draft, won: won.draft()) returns back
+      and back.can_show_win() {
+    shown = with_win_shown(back)
+    bill == won.bill
+      and shown.wound.wound_pegs() == won.wound.wound_pegs()
+      and (shown.was_hinted or not won.was_hinted)
+  }
+}
+
+spec fn with_win_shown(round: Round) -> Round {
+  var shown = round
+  shown.show_win()
+  shown
+}
+
 // Pulls the string to a free peg, or takes it back to one that it's already round. Every move but
 // `show_win` comes through here.
 pub fn Round.choose(edit self, peg: Spot) {
