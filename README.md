@@ -82,37 +82,49 @@ The brief is in SPEC.md. It leaves these open, and the owner or the page has dec
 
 ## What's proved
 
-These hold for every board, string and list of orders.
+These hold for every board, string and list of orders. They're about the game's rules and what it asks to have saved. What the page draws, and what the browser gives back, are only tested.
+
+### The string and the bite
 
 - **The pegs** (board.stet) stand in holes, and none is on the bite line.
-- **The winding** (winding.stet) starts at the hook, ends at a peg, bends only at pegs and uses none twice. No sausage is stretched, or lies along the line. Every joint is over a hole.
-- **A pull** (winding.stet, round.stet) succeeds just when it's to a free peg that's in line, with no peg in the way and enough sausages in the coil. It then lays one straight strand. One that's refused leaves the string alone, and its snag is true, down to the number of sausages that it needed. Until the bite, choosing a peg, dragging over it and pulling toward it each make any such pull that's allowed. A drag or a key moves the string by at most one peg, and **Unwind** by just one. Once the bite has begun, no move changes the string.
-- **The bite** (bite.stet) breaks the string at every joint that crosses the line, and nowhere else. No piece is left on both sides. The pieces together contain every sausage, in its original order.
-- **The orders** (orders.stet, serving.stet) are only given pieces of the right length and contents, and no piece fills two. No other way of handing out the pieces would fill more, and a piece only goes unsold if it can't be sold together with all the sold pieces before it. A bite counts as exact just when there's a way to fill them all with nothing left over.
-- **Who gets what** (tally.stet, round.stet) is worked out once for the ledge and the tickets, and a bite ends in just that count, with the same pieces. An order that's said to have a piece has its customer named on one.
-- **Chalk** (round.stet) only ever marks a joint between two sausages. Until the bite, pressing a joint changes just that mark, and wiping removes them all. Neither changes anything else in the round, such as its string or whether it was hinted, and nothing else changes the marks. A bite's count, and whether it wins, depend on the level and the winding alone.
-- **A plan** (chalk.stet, round.stet) parts the whole string at every mark and nowhere else, and its pieces are handed out as a bite's are. It depends on the marks, the sausages and the orders alone, so it's the same wherever the pegs are.
-- **A mark** (chalk.stet) is ahead just until the string reaches it, and then met just when the bite would break there. The distance that's given is to the first mark that's ahead.
+- **A winding** (winding.stet) is always lawful. That is, it starts at the hook, ends at a peg, bends only at pegs and uses none twice. No sausage is stretched or lies along the line, and every joint is over a hole.
+- **A pull** (winding.stet, round.stet) succeeds just when it's to a free peg that's in line, with no peg in the way and enough sausages in the coil. It then lays one straight strand. A refused pull leaves the string alone, and its reason is true, down to the number of sausages that it needed.
+- **The moves** (round.stet). Choosing a peg, dragging over it and pulling toward it each make any pull that's allowed. Dragging over a peg or pulling in a direction moves the string by at most one peg. **Unwind** goes back just one, and **Start over** goes back to the hook. No move changes the string from the start of a bite until it's tied up again.
+- **The bite** (bite.stet) breaks the string at every joint that crosses the line, and nowhere else. No piece lies on both sides. The pieces together contain every sausage, in its original order.
+- **The orders** (orders.stet, serving.stet) are only given pieces of the right length and contents, and no piece fills two. No other way of handing out the pieces would fill more. A piece only goes unsold if it can't be sold together with all the sold pieces before it. A bite wins just when every order can be filled with nothing left over.
+- **Who gets what** (tally.stet, round.stet) is the same after the bite as was foretold before it. An order is only said to have a piece if some piece names its customer.
+- **Every level has a known winding** (level.stet) that wins it. That's checked whenever a level is made, and the proof is that none can be made without the check.
+
+### Chalk
+
+- **Chalk** (round.stet) only ever marks a joint between two sausages. Until the bite, pressing a joint changes just that mark, and wiping removes them all. Neither changes the string or counts as a hint. Nothing else changes the marks during a visit, and they never change what a bite does.
+- **A plan** (chalk.stet, round.stet) parts the whole string at every mark and nowhere else, and its pieces are handed out as a bite's are. It's the same wherever the pegs are, so it can't give away whether it can be wound.
+- **A mark** (chalk.stet) is ahead until the string reaches it, and then met just when the bite would break there. The distance that's given is to the first mark that's ahead.
+
+### Hints, wins and stars
+
+- **A hint** (round.stet, game.stet, app.stet) counts for the rest of the visit, and one that's asked for is always sent to be saved. A visit begins hinted if its level is remembered as hinted. After that, only **Hint**, showing a hinted win or a bite can make it so. That a bite does so just for another tab's hint is only tested. The page only asks to forget a hint when it saves a win.
+- **The search for hints** (solver.stet, app.stet) says to bite just when the winding that it's given wins. It's only used for a hint that counts, or to make an encore. That the player gets the right hint is only tested.
+- **A win is recorded** (progress.stet, game.stet, app.stet) only for a winning bite, and under the level that's being played. It adds a star just when the visit wasn't hinted. It takes no win or star off the list that it's added to, and gives none to another level. Merging two such lists keeps every win and star, and adds none.
+- **Storage** (app.stet, memory.stet) is only written by the code that saves wins, the sound's switch, and each level's windings, hint and chalk. A winding, a hint or chalk is never written over the wins.
+- **The list of encores** (progress.stet) has every won encore and the one to play next, once each and in numerical order, and no others. That the next is the first unsolved one is only tested.
+
+### Coming back to a level
+
+These hold whatever was stored.
+
+- **A kept winding** (round.stet, winding.stet) comes back lawful, unbitten and with the usual patter. It's either at the hook, or round exactly the pegs that were stored for this level. If it was kept from a hinted visit, the new visit is hinted.
 - **Kept chalk** (round.stet), once it's been read, comes back whole if the string has every joint that it names, and otherwise not at all.
-- **Every level has a known winding** (level.stet), whose bite is exact. That's checked whenever a level is made, and the proof is that none can be made without the check.
-- **A hint** (solver.stet, round.stet, app.stet) says to bite just when the winding solves the level. The page only reaches the search by asking a round for a hint, which that round counts, or by having an encore made. No move forgets a hint, and no other move counts as one, though a bite may count another tab's, and showing a hinted win brings its hint back. That includes any move that's added later.
-- **Between visits** (game.stet, app.stet), every hint is passed to memory.stet, and a round begins hinted if that says its level is. Only saving a win has it forget a level.
-- **A kept winding** (round.stet, winding.stet) comes back lawful, unbitten and with the usual patter, whatever was stored. It's either at the hook, or round exactly the stored pegs, and then only on the level that they were stored for. If it was kept from a hinted visit, its round is hinted.
-- **How I won** (round.stet, memory.stet, app.stet) only puts up a lawful winding whose bite is exact, whatever was stored. That's the winding of the round's own latest win, or else goes round exactly the stored pegs, on the level that they were stored for. If that win was hinted, the round becomes hinted, and otherwise its hint is left as it was. It leaves the chalk, and does nothing during a bite or while that winding is on the pegs. Only the count of an exact bite changes a round's last win, and only saving a win passes one to memory.stet.
-- **A win is recorded** (progress.stet, game.stet, app.stet) only for a round whose bite is exact, under the name of the level that the round is on. Nothing on the page writes to storage but `save_win`, at such a bite, the sound's switch, and memory.stet, which never writes under the wins' key.
-- **Recording a win** adds a star just when the round had no hint. It never takes away an earlier win or star, or gives one to another level. Merging two tabs' saves keeps every win and star, and adds none.
-- **The list of encores** (progress.stet) has every won encore and the one that `first_unsolved` gives, once each and in numerical order, and no others.
+- **How I won** (round.stet, memory.stet, app.stet) only puts up a lawful winding that wins this level. That's the visit's own latest win, or else goes round exactly the pegs that were stored for this level. Showing it counts as a hint just when that win was hinted. It leaves the chalk, and does nothing during a bite or while that winding is on the pegs. Only a winning bite changes which winding it shows during a visit, or sends a new one to be remembered.
 
 ### Where the proofs stop
 
-- They're about calls that return. Only a pull is proved always to end, and only it and winding kept pegs again are proved never to panic. So the claims about a round assume that its level gets made.
-- They take `Spot.is_hole` as the meaning of a hole. A test draws it out.
-- No claim covers the views, such as which peg or heading a click or a key means, the words for a snag or a plan, or that the ledge draws the customers that it's given.
-- The proofs stop at storage. That memory.stet gives back what it was given, that every move and every change to the chalk gets there, and that a winning bite looks for another tab's hint, is only tested. The compiler checks that only `opening_round` and `follow_address` begin a round, but when those run is only tested.
-- A lawful winding that someone writes into storage by hand, under its level's name, can't be told from one that the player made. The same goes for a winning one on a won level, and for whether it was hinted.
-- No claim stops a view from showing a level's known winding, or a hint from a copy of the round. None does.
-- That `save_win` passes the win to `record_win` and on to the browser, that it saves nothing else, and that every exact bite gets there, is only tested.
-- The claim at `save_win` relies on Stet's experimental model of a page.
+- **At the screen.** No claim says which move a click, a touch or a key makes, so none stops a stray one from changing the string. Nor does any cover the words and pictures, such as the customers on the ledge and the ticks on the tickets. A view could show a level's answer without counting a hint, though none does.
+- **At storage.** It's only tested that every win, move and change to the chalk gets saved, that nothing false is saved with it, and that it comes back. So it isn't proved that wins and stars survive a reload or a second tab, or that a hint costs the star across them. Nor is it proved that a visit only begins on a reload or a change of level.
+- **At edited saves.** A lawful winding that someone writes into storage by hand, under its level's name, can't be told from one that the player made. The same goes for a winning one on a won level, and for whether it was hinted.
+- **At code that hangs or panics.** Only a pull is proved always to end, and only it and winding kept pegs again are proved never to panic. So the rest assumes, for one thing, that the level gets made.
+- The proofs take `Spot.is_hole` as the meaning of a hole. A test draws it out.
+- That only a winning bite is saved relies on Stet's experimental model of a page.
 
 ## What's only tested
 
