@@ -1,9 +1,17 @@
 // Steps and questions that the page tests share.
-import test_tabs { BrowserTab, css, wait }
+import test_tabs { BrowserTab, css, open_blank_tab, wait }
 import ./board { Flavor }
 import ./grid { Spot }
 import ./layout
 import ./words
+
+pub fn open_on_touch_screen(level: Int, width: Int, height: Int) -> BrowserTab {
+  tab = open_blank_tab()
+  tab.add_touch_screen()
+  tab.visit("/?level={level}")
+  tab.resize(width, height)
+  tab
+}
 
 pub fn point_at(tab: BrowserTab, peg: Spot) {
   center = layout.point_of(peg)

@@ -1,7 +1,7 @@
-import test_tabs { BrowserTab, css, open_blank_tab, open_tab, wait }
+import test_tabs { BrowserTab, css, open_tab, wait }
 import ./grid { Spot }
 import ./playing {
-  bite_and_wait, drawn_links, point_at, press_pegs, remark, wind_two_fours, wound_count,
+  bite_and_wait, drawn_links, open_on_touch_screen, point_at, press_pegs, remark, wind_two_fours, wound_count,
 }
 import ./programme
 import ./samples { at }
@@ -222,16 +222,8 @@ test "a press on a stage that's partly out of the window doesn't scroll it" {
   expect wound_count(tab) == 1 and tab.bounding_box(css("#stage")) == before
 }
 
-fn open_on_touch_screen(width: Int, height: Int) -> BrowserTab {
-  tab = open_blank_tab()
-  tab.add_touch_screen()
-  tab.visit("/?level=18")
-  tab.resize(width, height)
-  tab
-}
-
 test "on a small phone that's held sideways, a swipe can leave the stage" {
-  tab = open_on_touch_screen(640, 360)
+  tab = open_on_touch_screen(18, 640, 360)
   tab.scroll_by(css("hgroup"), 0.0, 310.0)
   wait(1s)
   before = tab.bounding_box(css("#stage"))
@@ -247,7 +239,7 @@ test "on a small phone that's held sideways, a swipe can leave the stage" {
 // A finger on the stage winds and never scrolls, so the window must always show something else.
 test "on any touch screen, the whole stage fits, and leaves room for a finger to scroll" {
   set_time_limit(2m)
-  tab = open_on_touch_screen(1280, 800)
+  tab = open_on_touch_screen(18, 1280, 800)
   for width in [320, 480, 568, 640, 660, 700, 701, 844, 932, 1180] {
     for height in [260, 320, 375, 430, 568, 820] {
       tab.resize(width, height)
