@@ -5,13 +5,14 @@ import ./layout { Point }
 import ./playing { bite_and_wait, open_on_touch_screen, press_pegs, remark, wound_count }
 import ./programme
 import ./samples { at }
+import ./words
 
 with test_tabs
 
 fn place_of(tab: BrowserTab, peg: Spot) -> Point {
   stage = tab.bounding_box(css("#stage"))
   (center, scale) = (layout.point_of(peg), stage.width / layout.width)
-  Point { x: stage.x + center.x * scale, y: stage.y + center.y * scale }
+  Point { x: (stage.x + center.x * scale).round(), y: (stage.y + center.y * scale).round() }
 }
 
 fn beside(point: Point, x: F64, y: F64) -> Point { Point { x: point.x + x, y: point.y + y } }
@@ -64,4 +65,56 @@ test "a finger drags the string's end forward and back" {
     touch(tab, [pegs[from], pegs[to]])
     expect wound_count(tab) == to
   }
+}
+
+type Stroke = tap | slip | flick | there_and_back | interrupted | drag_back
+
+// A slip is at most 10 pixels, and a flick is just over. Dragging back goes by way of the string's
+// end to the peg before it.
+fn make_stroke(tab: BrowserTab, stroke: Stroke, from: Point, wound: [Spot]) {
+  match stroke {
+    :tap => touch(tab, [from])
+    :slip => touch(tab, [from, beside(from, 7.0, 7.0), beside(from, -10.0, 0.0)])
+    :flick => touch(tab, [from, beside(from, 8.0, -8.0)])
+    :there_and_back => touch(tab, [from, beside(from, 0.0, 11.0), from])
+    :interrupted => {
+      slide(tab, [from])
+      tab.cancel_touch()
+    }
+    :drag_back => touch(tab, [from] + wound.reversed()[..2].map(peg => place_of(tab, peg)))
+  }
+}
+
+test "wherever a finger lands, only a tap or a drag from the end or a ringed peg moves the string" {
+  set_time_limit(2m)
+  stroke = each(Stroke.all)
+  answer = programme.scripts[4].level().known_winding
+  (count, wound) = (3, answer.wound_pegs()[..4])
+  tab = open_on_touch_screen(5, 375, 667)
+  press_pegs(tab, wound)
+  bare_hole = at(0, -2)
+  for spot in answer.board.pegs + [bare_hole] {
+    is_ringed = tab.count(css(".reachable[aria-label='{words.peg_name(spot)}']")) == 1
+    make_stroke(tab, stroke, beside(place_of(tab, spot), 3.0, 3.0), wound)
+    expected = match stroke {
+      :drag_back => if is_ringed or spot == wound[count] { count - 1 } else { count }
+      _ if is_ringed => count + 1
+      :tap | :slip => wound.find(spot) else count
+      else => count
+    }
+
+    expect (spot, wound_count(tab)) == (spot, expected)
+    press_pegs(tab, wound[min(expected + 1, count)..])
+  }
+}
+
+test "a tap on the crocodile makes him bite, but no other touch does" {
+  stroke = each(Stroke.all)
+  tab = open_last_answer()
+  napkin = tab.bounding_box(css(".napkin"))
+  from = Point { x: (napkin.x + 12.0).round(), y: (napkin.y + 12.0).round() }
+  make_stroke(tab, stroke, from, last_answer)
+  expect tab.is_disabled("Bite!") == (stroke is :tap | :slip) and wound_count(tab) == 12
+  if tab.is_enabled("Bite!") { tab.click(css(".napkin")) }
+  expect tab.is_disabled("Bite!")
 }
