@@ -39,6 +39,7 @@ The brief is in SPEC.md. It leaves these open, and the owner or the page has dec
 - If a kept winding can't be wound on its level, that level starts at the hook. Its hint, the other windings, and all wins and stars stay.
 - The programme lists each won encore with its tick or star, along with the first unsolved one, in numerical order.
 - A click, a drag or a touch on the stage gives it the focus, so Space and Enter only choose a peg that the keyboard went to.
+- A touch that lifts without ever moving more than 10 pixels is a tap. It chooses the peg that it landed at, or makes the crocodile bite if it landed on him. A touch that moves further drags the string if it began at the string's end or at a ringed peg, and otherwise leaves the string alone. A touch begins at the nearest peg, if that's within 0.7 of a sausage. A ringed peg is wound as soon as the finger lands, and any other waits until it lifts.
 - A finger on the stage never scrolls or zooms the page. So on a touch screen, the stage is always shorter than the window.
 - An encore's link always opens the same level. That depends on solver.stet and the rules, as well as on encore.stet.
 - If the browser's storage is full, the game goes on. Every win that can't be saved says so while its applause is showing, whatever was dismissed before. The win is saved with that tab's next one that fits, along with whatever other tabs have saved, and is lost if the page is reloaded first. If another tab has meanwhile saved something that this version can't keep, this one saves no more until it's reloaded.
@@ -74,6 +75,7 @@ The brief is in SPEC.md. It leaves these open, and the owner or the page has dec
 - While storage works, no win earns a star if its level was hinted since it was last won, or if its winding was kept from a hinted visit.
 - A winding that comes back is one that the player made on that level, and is lawful, whatever storage holds.
 - **How I won** only ever shows a winding with which the player won that level, and biting it wins again.
+- A finger only takes a peg off by a tap, or by a drag that began at the string's end or at a ringed peg.
 - An earlier version's saves open as before, and every link opens the same level.
 - Saving a winding, a hint or chalk never costs a win or a star.
 - The customers shown on the ledge are just those that the bite then serves, with the same pieces.
@@ -90,6 +92,7 @@ These hold for every board, string and list of orders. They're about the game's 
 - **A winding** (winding.stet) is always lawful. That is, it starts at the hook, ends at a peg, bends only at pegs and uses none twice. No sausage is stretched or lies along the line, and every joint is over a hole.
 - **A pull** (winding.stet, round.stet) succeeds just when it's to a free peg that's in line, with no peg in the way and enough sausages in the coil. It then lays one straight strand. A refused pull leaves the string alone, and its reason is true, down to the number of sausages that it needed.
 - **The moves** (round.stet). Choosing a peg, dragging over it and pulling toward it each make any pull that's allowed. Dragging over a peg or pulling in a direction moves the string by at most one peg. **Unwind** goes back just one, and **Start over** goes back to the hook. No move changes the string from the start of a bite until it's tied up again.
+- **Taking hold** (round.stet). The string can be taken hold of just at its end and at the pegs that it can reach, and choosing one of those takes no peg off. Telling a tap from a drag, and which peg a finger is at, are only tested.
 - **The bite** (bite.stet) breaks the string at every joint that crosses the line, and nowhere else. No piece lies on both sides. The pieces together contain every sausage, in its original order.
 - **The orders** (orders.stet, serving.stet) are only given pieces of the right length and contents, and no piece fills two. No other way of handing out the pieces would fill more. A piece only goes unsold if it can't be sold together with all the sold pieces before it. A bite wins just when every order can be filled with nothing left over.
 - **Who gets what** (tally.stet, round.stet) is the same after the bite as was foretold before it. An order is only said to have a piece if some piece names its customer.

@@ -4,12 +4,15 @@ import ./layout
 import ./round { Phase }
 
 // Poking him is only a short cut for the Bite button, so the keyboard skips him.
-pub view Crocodile(phase: Phase, on.poke) {
+pub view Crocodile(phase: Phase, on.press: PointerEvent, on.poke) {
   <g
     class="crocodile {phase.name}"
     transform="translate(862 {layout.bite_line})"
     role="presentation"
-    on.pointerdown={event.stop_propagation()}
+    on.pointerdown={
+      event.stop_propagation()
+      on.press(event)
+    }
     on.click={on.poke()}
   >
     <clipPath id="past-the-hinge"><rect x="-900" y="-100" width="910" height="200"/></clipPath>

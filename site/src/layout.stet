@@ -41,7 +41,7 @@ pub fn peg_near(pegs: [Spot], point: Point, reach: F64) -> Spot? {
     .min_by(peg => distance(point_of(peg), point))
 }
 
-fn distance(a: Point, b: Point) -> F64 { (a.x - b.x).hypot(a.y - b.y) }
+pub fn distance(a: Point, b: Point) -> F64 { (a.x - b.x).hypot(a.y - b.y) }
 
 // A pose for every sausage of the string, in order.
 pub fn wound_poses(wound: Winding) -> List<Pose> {

@@ -159,6 +159,24 @@ pub fn Round.choose(edit self, peg: Spot) {
   @wound.wind_to(peg) catch snag { @remark = :snagged(snag) }
 }
 
+// A finger takes hold of the string at its end, or at a peg that it can reach.
+pub fn Round.can_take_hold_at(self, peg: Spot) -> Bool {
+  claim result == (peg == @wound.tip() or is_lawful_pull(@wound, peg))
+
+  // That peg is chosen before anyone knows what the touch is for, so it mustn't take any off.
+  claim if result {
+    with_peg_chosen(self, peg).wound.joints.starts_with(@wound.joints)
+  }
+
+  peg == @wound.tip() or @wound.wound_to(peg) is not none
+}
+
+spec fn with_peg_chosen(round: Round, peg: Spot) -> Round {
+  var chosen = round
+  chosen.choose(peg)
+  chosen
+}
+
 spec fn goes_back_one_peg(wound: Winding, shorter: Winding) -> Bool {
   shorter.tip() == wound.previous_peg()
     and shorter.joints.size <= wound.joints.size

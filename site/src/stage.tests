@@ -1,7 +1,8 @@
 import test_tabs { BrowserTab, css, open_tab, wait }
 import ./grid { Spot }
 import ./playing {
-  bite_and_wait, drawn_links, open_on_touch_screen, point_at, press_pegs, remark, wind_two_fours, wound_count,
+  bite_and_wait, drawn_links, open_on_touch_screen, point_at, press_pegs, remark, wind_two_fours,
+  wound_count,
 }
 import ./programme
 import ./samples { at }
