@@ -1,6 +1,10 @@
+import json
+import random
 import test_tabs { BrowserTab, css, open_tab, role, wait }
+import ./draft { Draft }
 import ./layout { Point }
-import ./playing { go_to_level, heading, open_on_touch_screen, wound_count }
+import ./playing { bite_and_wait, go_to_level, heading, open_on_touch_screen, wound_count }
+import ./programme { Bill }
 
 with test_tabs
 
@@ -61,4 +65,94 @@ test "a double click in the programme opens a level with its winding" {
   expect heading(tab) == "Level 4: One of Each" and wound_count(tab) == 3
   tab.reload()
   expect wound_count(tab) == 3
+}
+
+// Every level has chalk, and its answer on the pegs, so that any stray press has something to
+// spoil.
+fn open_with_all_wound(pointer: Pointer, width: Int, height: Int) -> BrowserTab {
+  tab = if pointer == :finger { open_on_touch_screen(1, width, height) } else { open_tab("/") }
+  tab.resize(width, height)
+  for bill in all_bills() {
+    pegs = bill.level_to_play().known_winding.wound_pegs()
+    draft = Draft { level: bill.label(), pegs, was_hinted: false }
+    tab.store(:local, "unfinished/winding/{bill.label()}", json.encode(draft))
+    tab.store(:local, "unfinished/chalk/{bill.label()}", `{"joints":[2]}`)
+  }
+
+  tab.reload()
+  tab
+}
+
+fn all_bills() -> List<Bill> {
+  var bills: List<Bill> = [:encore(1)]
+  for number in 1..=programme.level_count { bills.push(:level(number)) }
+  bills
+}
+
+fn all_stored(tab: BrowserTab) -> List<(Text, Text?)> {
+  tab.stored_keys(:local).map(key => (key, tab.stored(:local, key)))
+}
+
+fn middle(tab: BrowserTab, target: Str) -> Point {
+  box = tab.bounding_box(target)
+  Point { x: box.x + box.width / 2.0, y: box.y + box.height / 2.0 }
+}
+
+// The second press has to leave the page, and all that's stored, as the first one did.
+fn expect_idle_second_press(tab: BrowserTab, pointer: Pointer, at: Point) {
+  (screen, stored) = (tab.screen(), all_stored(tab))
+  pointer.click(tab, at)
+  wait(600ms)
+  expect all_stored(tab) == stored and tab.screen() == screen
+}
+
+test "a double press on any entry, anywhere along it, does just what a single one does" {
+  set_time_limit(3m)
+  (pointer, width, height) =
+    each((Pointer.finger, 390, 800), (:finger, 667, 375), (:mouse, 1280, 800))
+  var rng = random.new(width)
+  tab = open_with_all_wound(pointer, width, height)
+  stored = all_stored(tab)
+  for bill in all_bills() {
+    tab.click("Programme")
+    entry = css(".entry[href$='{bill.address()}']")
+    tab.hover(entry)
+    box = tab.bounding_box(entry)
+    at = Point { x: box.x + box.width * (0.05 + 0.9 * rng.float()), y: box.y + box.height / 2.0 }
+    pointer.click(tab, at)
+    expect heading(tab).starts_with("{bill.label()}:")
+    expect_idle_second_press(tab, pointer, at)
+  }
+
+  expect all_stored(tab) == stored
+}
+
+test "a double press that closes a dialog does nothing to what was under it" {
+  set_time_limit(2m)
+  pointer = each(Pointer.all)
+  tab = open_with_all_wound(pointer, 600, 700)
+  tab.visit("/?level=18")
+  opener = each("Programme", "How to play", "Chalk")
+
+  // The posters leave only the window's edge bare, unless it's wide.
+  if opener != "Chalk" { tab.resize(1900, 1000) }
+  peg = middle(tab, "Peg 2 below the line, hole 2")
+  tab.click(opener)
+  wait(1s)
+  pointer.click(tab, peg)
+  expect not tab.is_visible(role(:dialog))
+  expect_idle_second_press(tab, pointer, peg)
+}
+
+test "a double tap on Next level does nothing to the stage that scrolls under it" {
+  tab = open_with_all_wound(:finger, 640, 360)
+  tab.visit("/?level=5")
+  peg = middle(tab, "Peg 1 above the line, hole 4")
+  tab.visit("/?level=4")
+  bite_and_wait(tab)
+  tab.scroll_by(css(".remark"), 0.0, middle(tab, "Next level").y - peg.y)
+  wait(1s)
+  Pointer.finger.click(tab, peg)
+  expect heading(tab) == "Level 5: Fair Shares"
+  expect_idle_second_press(tab, :finger, peg)
 }
