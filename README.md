@@ -38,6 +38,7 @@ The brief is in SPEC.md. It leaves these open, and the owner or the page has dec
 - With two tabs on one level, the latest move is the one that's kept. A hint, a miss and a refused pull aren't moves. A string never moves because of another tab, and tabs on different levels never erase each other's windings or hints.
 - If a kept winding can't be wound on its level, that level starts at the hook. Its hint, the other windings, and all wins and stars stay.
 - The programme lists each won encore with its tick or star, along with the first unsolved one, in numerical order.
+- A double click or double tap on an entry in the programme does just what a single one does. So does one on **Next level**, or one that closes a dialog. A press is the second half of one if it begins within half a second of the first lifting, and within 40 pixels of it. On a slow device, the half second runs from when the page has been drawn. A third press counts from when the second lifts. Presses further off, and keys, work at once.
 - A click, a drag or a touch on the stage gives it the focus, so Space and Enter only choose a peg that the keyboard went to.
 - A touch that lifts without ever moving more than 10 pixels is a tap. It chooses the peg that it landed at, or makes the crocodile bite if it landed on him. A touch that moves further drags the string if it began at the string's end or at a ringed peg, and otherwise leaves the string alone. A touch begins at the nearest peg, if that's within 0.7 of a sausage. A ringed peg is wound as soon as the finger lands, and any other waits until it lifts.
 - A finger on the stage never scrolls or zooms the page. So on a touch screen, the stage is always shorter than the window.
@@ -75,6 +76,7 @@ The brief is in SPEC.md. It leaves these open, and the owner or the page has dec
 - While storage works, no win earns a star if its level was hinted since it was last won, or if its winding was kept from a hinted visit.
 - A winding that comes back is one that the player made on that level, and is lawful, whatever storage holds.
 - **How I won** only ever shows a winding with which the player won that level, and biting it wins again.
+- Choosing a level never changes any level's winding, hint or chalk.
 - A finger only takes a peg off by a tap, or by a drag that began at the string's end or at a ringed peg.
 - An earlier version's saves open as before, and every link opens the same level.
 - Saving a winding, a hint or chalk never costs a win or a star.
@@ -110,6 +112,7 @@ These hold for every board, string and list of orders. They're about the game's 
 - **The search for hints** (solver.stet, app.stet) says to bite just when the winding that it's given wins. It's only used for a hint that counts, or to make an encore. That the player gets the right hint is only tested.
 - **A win is recorded** (progress.stet, game.stet, app.stet) only for a winning bite, and under the level that's being played. It adds a star just when the visit wasn't hinted. It takes no win or star off the list that it's added to, and gives none to another level. Merging two such lists keeps every win and star, and adds none.
 - **Storage** (app.stet, memory.stet) is only written by the code that saves wins, the sound's switch, and each level's windings, hint and chalk. A winding, a hint or chalk is never written over the wins.
+- **Going to a level** (game.stet) writes nothing to storage. That the press which chose it does nothing else is only tested.
 - **The list of encores** (progress.stet) has every won encore and the one to play next, once each and in numerical order, and no others. That the next is the first unsolved one is only tested.
 
 ### Coming back to a level
@@ -152,7 +155,7 @@ It's all in site/src, where a file's tests and styles have its name.
 |-|-|
 | grid, board, winding, bite, orders, serving, tally, level, chalk, round, draft | The rules, with no vars or views |
 | acts/, sketch, programme, encore, solver | The levels, drawn as text or made up, and the search for hints |
-| game, progress, memory, controls, sounds | The state, what's saved, the keys and the noises |
+| game, progress, memory, controls, shield, sounds | The state, what's saved, the keys, double presses and the noises |
 | layout, words | Where things go on the stage, and what the butcher says |
 | app, show, stage and the rest | The views |
 

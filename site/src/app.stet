@@ -8,6 +8,7 @@ import ./help { Help }
 import ./memory
 import ./playbill { Playbill }
 import ./round { Round }
+import ./shield { Shield }
 import ./show { Show }
 import ./solver
 import ./sounds
@@ -66,6 +67,7 @@ view Page() {
     <Show key={game.round.bill.label()}/>
     if @shows_programme { <Playbill on.close={@shows_programme = false}/> }
     if @shows_help { <Help on.close={@shows_help = false}/> }
+    <Shield/>
     <tooltips.Tooltips/>
   </div>
 }

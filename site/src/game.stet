@@ -46,6 +46,9 @@ fn begin_visit(bill: Bill) -> Round {
 task follow_address {
   restart on @wanted_bill
 
+  // Going to a level stores nothing, so it changes no level's winding, hint or chalk.
+  claim never uses Storage.set
+
   if @round.bill == @wanted_bill { return }
   take_bite.stop()
   @round = begin_visit(@wanted_bill)

@@ -70,9 +70,10 @@ pub fn drawn_links(tab: BrowserTab, parent: Str) -> Text {
   letters
 }
 
+// A click in a dialog needs a real browser, so this and `award` use the keyboard there.
 pub fn go_to_level(tab: BrowserTab, number: Int) {
   tab.click("Programme")
-  tab.click(css(".entry[href$='?level={number}']"))
+  tab.press_in(css(".entry[href$='?level={number}']"), "enter")
 }
 
 pub type Award = no_award | tick | star
@@ -83,7 +84,7 @@ pub fn award(tab: BrowserTab, number: Int) -> Award {
   entry = ".entry[href$='?level={number}']"
   expect tab.count(css(entry)) == 1
   marks = (tab.count(css("{entry} .award")), tab.count(css("{entry} .star")))
-  tab.click("Close")
+  tab.press_in("Close", "enter")
   match marks {
     (0, _) => :no_award
     (_, 0) => :tick

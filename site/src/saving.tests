@@ -11,7 +11,7 @@ with test_tabs
 fn win(tab: BrowserTab, number: Int, takes_hint: Bool) {
   script = programme.scripts[number - 1]
   tab.click("Programme")
-  tab.click("{number} {script.title}")
+  tab.press_in("{number} {script.title}", "enter")
   if takes_hint { tab.click("Hint") }
   press_pegs(tab, script.level().known_winding.wound_pegs())
   bite_and_wait(tab)

@@ -130,7 +130,7 @@ test "a double press on any entry, anywhere along it, does just what a single on
 test "a double press that closes a dialog does nothing to what was under it" {
   set_time_limit(2m)
   pointer = each(Pointer.all)
-  tab = open_with_all_wound(pointer, 600, 700)
+  tab = open_with_all_wound(pointer, 600, 1200)
   tab.visit("/?level=18")
   opener = each("Programme", "How to play", "Chalk")
 
@@ -155,4 +155,40 @@ test "a double tap on Next level does nothing to the stage that scrolls under it
   Pointer.finger.click(tab, peg)
   expect heading(tab) == "Level 5: Fair Shares"
   expect_idle_second_press(tab, :finger, peg)
+}
+
+test "a press counts as more of a double one within 40 pixels and half a second of the last" {
+  set_time_limit(2m)
+  pointer = each(Pointer.all)
+  tab = open_with_all_wound(pointer, 390, 800)
+  tab.visit("/?level=5")
+  hook = middle(tab, css(".hook .knob"))
+  (distance, pause, is_double) = each((38.0, 450ms, true), (42.0, 0ms, false), (0.0, 550ms, false))
+  tab.click("Programme")
+  pointer.click(tab, Point { ..hook, x: hook.x + distance })
+  expect heading(tab) == "Level 5: Fair Shares"
+  wait(pause)
+  pointer.click(tab, hook)
+  expect wound_count(tab) == if is_double { 6 } else { 0 }
+
+  // A third press counts from the second.
+  wait(pause)
+  pointer.click(tab, hook)
+  expect wound_count(tab) == if is_double { 6 } else { 0 }
+}
+
+test "a second press does nothing however long it's held, and then the shield goes" {
+  pointer = each(Pointer.all)
+  tab = open_with_all_wound(pointer, 390, 800)
+  at = middle(tab, "Hint")
+  tab.click("Programme")
+  pointer.click(tab, at)
+  (level, stored) = (heading(tab), all_stored(tab))
+  pointer.press(tab, at)
+  wait(2s)
+  pointer.lift(tab)
+  expect all_stored(tab) == stored and heading(tab) == level
+  expect tab.count(css(".shield")) == 1
+  wait(550ms)
+  expect tab.count(css(".shield")) == 0
 }

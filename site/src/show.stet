@@ -3,6 +3,7 @@ import icons { Icon }
 import router
 import ./game
 import ./ledge { Ledge }
+import ./shield
 import ./slate { Slate }
 import ./stage { Stage }
 import ./tickets { Tickets }
@@ -48,12 +49,17 @@ pub view Show() {
   </main>
 }
 
+fn go_on(click: PointerEvent) {
+  shield.raise(click)
+  router.push(game.round.bill.next().address())
+}
+
 view Applause() {
   // The slot has a notice too, but once that's dismissed, it stays away until a save succeeds.
   if game.is_win_unsaved {
     <p class="unsaved" role="alert">"This win couldn't be saved on this device."</p>
   }
-  <button class="big" autofocus on.click={router.push(game.round.bill.next().address())}>
+  <button class="big" autofocus on.click={go_on(event)}>
     "Next level" <Icon name={icons.arrow_right}/>
   </button>
   <div class="tools">

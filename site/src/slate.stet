@@ -7,6 +7,7 @@ import ./chalk { Mark }
 import ./marks { Badge }
 import ./round { Round }
 import ./sausage { Sausage }
+import ./shield
 import ./tally { Tally }
 import ./words
 
@@ -28,7 +29,12 @@ pub view Slate(round: Round, on.toggle_mark: Int, on.wipe) {
     }
   </section>
   if @is_open {
-    <dialog.Dialog class="slate panel" aria-label="The plan" on.close={@is_open = false}>
+    <dialog.Dialog
+      class="slate panel"
+      aria-label="The plan"
+      on.close={@is_open = false}
+      on.click={shield.raise(event)}
+    >
       <header><Summary round={round} plan={@plan}/></header>
       <Joints round={round} plan={@plan} on.toggle_mark={on.toggle_mark(value)}/>
       <footer>
