@@ -23,6 +23,17 @@ class Picture:
         start = 4 * (int(y * self.pixel_ratio) * self.width + int(x * self.pixel_ratio))
         return self.rgba[start:start + 3]
 
+    def places_unlike(self, other, tolerance):
+        """The window's pixels where a color differs from the other picture's by more than this."""
+        row_size = 4 * self.width
+        for row in range(0, len(self.rgba), row_size):
+            ours, theirs = self.rgba[row:row + row_size], other.rgba[row:row + row_size]
+            if ours == theirs:
+                continue
+            for at in range(0, row_size, 4):
+                if difference(ours[at:at + 3], theirs[at:at + 3]) > tolerance:
+                    yield at // 4 / self.pixel_ratio, row // row_size / self.pixel_ratio
+
 
 def difference(color, other):
     return max(abs(a - b) for a, b in zip(color, other))
