@@ -21,9 +21,10 @@
 .snapped .jaw { transition: rotate 0.08s ease-in; }
 :is(.lunging, .snapped) .snout { translate: -706px 0; }
 
-.winding .jaw { animation: pant 3s ease-in-out infinite; }
+/* Chromium drops `rotate` and `scale` from a shape while its `transform` is animating, so none has both. */
+.winding .jaw > g { animation: pant 3s ease-in-out infinite; }
 .eye { animation: blink 5s infinite; }
-.snapped .eye { scale: 1 0.15; }
+.snapped .eye { scale: 1 0.15; animation: none; }
 .arm { transform-origin: 20px 160px; animation: pant 1.5s ease-in-out infinite; --way: 1; }
 
 @keyframes pant {

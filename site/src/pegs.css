@@ -1,4 +1,7 @@
-.peg { outline: none; }
+.peg { --size: 1; outline: none; }
+
+/* Chromium drops `scale` from a shape while its `transform` is animating, so this can't use that. */
+.peg > * { transform: scale(var(--size)); }
 .reachable, .wound { cursor: pointer; }
 
 .target { fill: transparent; }
@@ -29,9 +32,9 @@ text { fill: #fff; font: 700 20px var(--font-sans); text-anchor: middle; }
 }
 
 @keyframes beckon {
-  50% { transform: scale(0.88); }
+  50% { transform: scale(calc(var(--size) * 0.88)); }
 }
 
 @media (max-width: 560px), (min-width: 660px) and (max-width: 700px) and (max-height: 600px) {
-  .peg > * { scale: 1.35; }
+  .peg { --size: 1.35; }
 }
