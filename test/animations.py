@@ -9,6 +9,5 @@ import sys
 import scenes
 from chromium import open_tab
 
-# A shape's edge is smoothed a little differently there, but by less than half its contrast.
 with open_tab() as usual, open_tab("--disable-threaded-animation") as plain:
-    sys.exit("\n".join(scenes.differences(usual, plain, tolerance=128)) or None)
+    sys.exit("\n".join(scenes.differences(usual, plain)) or None)

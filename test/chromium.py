@@ -42,10 +42,10 @@ def difference(color, other):
 class Tab:
     def __init__(self, process, address):
         self.process, self.address = process, address
-        self.unread, self.session = b"", {}
-        target = self.send("Target.createTarget", url="about:blank")
-        self.session = self.send("Target.attachToTarget", flatten=True, **target)
-        self.send("Page.enable")
+        self.unread, self.session, self.context = b"", {}, None
+
+        # These DevTools commands, with their parameters, are sent before each level is opened.
+        self.settings = {}
 
     def send(self, method, **params):
         """Sends a DevTools command, and waits for its result."""
@@ -77,14 +77,20 @@ class Tab:
             time.sleep(0.02)
 
     def open_level(self, level, width, height, pixel_ratio=2):
-        """Opens it as a new player would see it."""
-        self.pixel_ratio = pixel_ratio
-        self.send("Page.navigate", url="about:blank")
-        self.send("Storage.clearDataForOrigin", origin=self.address, storageTypes="local_storage")
+        """Opens it as a new player would see it, in a window of its own."""
+        self.pixel_ratio, self.session = pixel_ratio, {}
+        if self.context:
+            self.send("Target.disposeBrowserContext", **self.context)
+        self.context = self.send("Target.createBrowserContext")
+        target = self.send("Target.createTarget", url="about:blank", **self.context)
+        self.session = self.send("Target.attachToTarget", flatten=True, **target)
+        self.send("Page.enable")
         self.send(
             "Emulation.setDeviceMetricsOverride",
             width=width, height=height, deviceScaleFactor=pixel_ratio, mobile=False,
         )
+        for method, params in self.settings.items():
+            self.send(method, **params)
         self.send("Page.navigate", url=f"{self.address}/?level={level}")
         self.wait_for("#stage")
 

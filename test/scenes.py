@@ -3,6 +3,9 @@
 # Each has a width, a height and a pixel ratio.
 SCREENS = [(390, 800, 2), (1280, 800, 1)]
 
+# An animated shape's edge is smoothed differently from run to run, by up to half its contrast.
+TOLERANCE = 128
+
 # The page's timers wait while anything matches `window.holdAt`, so a bite can be stopped midway.
 HOLD_TIMERS = """{
   const later = window.setTimeout;
@@ -38,9 +41,8 @@ def pictures(tab, screen):
         tab.wait_for(selector)
         return name, tab.picture()
 
-    script = tab.send("Page.addScriptToEvaluateOnNewDocument", source=HOLD_TIMERS + POSE)
+    tab.settings["Page.addScriptToEvaluateOnNewDocument"] = {"source": HOLD_TIMERS + POSE}
     tab.open_level(15, *screen)
-    tab.send("Page.removeScriptToEvaluateOnNewDocument", **script)
     yield scene("the start", ".reachable")
 
     for joint in [2, 3, 9]:
@@ -70,9 +72,9 @@ def pictures(tab, screen):
     yield scene("the applause", ".confetti")
 
 
-def differences(tab, other, tolerance):
+def differences(tab, other):
     """Gives a sentence for each scene that the two tabs don't draw alike."""
     for screen in SCREENS:
         for (name, ours), (_, theirs) in zip(pictures(tab, screen), pictures(other, screen)):
-            if place := next(ours.places_unlike(theirs, tolerance), None):
+            if place := next(ours.places_unlike(theirs, TOLERANCE), None):
                 yield f"At {screen[0]} by {screen[1]}, {name} is drawn wrongly at {place}."
