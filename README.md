@@ -10,6 +10,7 @@ The page is HTML and SVG, written in Stet. Stet's pages are experimental, and th
 
     stet run --watch    # serves it at http://127.0.0.1:8080
     stet test           # runs the tests, some of them in Chromium
+    stet test --scripts # also checks the page's pixels, which needs Python 3.10
     stet prove          # proves the claims
     stet release        # writes the site to site/dist
 
@@ -42,6 +43,7 @@ The brief is in SPEC.md. It leaves these open, and the owner or the page has dec
 - A click, a drag or a touch on the stage gives it the focus, so Space and Enter only choose a peg that the keyboard went to.
 - A touch that lifts without ever moving more than 10 pixels is a tap. It chooses the peg that it landed at, or makes the crocodile bite if it landed on him. A touch that moves further drags the string if it began at the string's end or at a ringed peg, and otherwise leaves the string alone. A touch begins at the nearest peg, if that's within 0.7 of a sausage. A ringed peg is wound as soon as the finger lands, and any other waits until it lifts.
 - A finger on the stage never scrolls or zooms the page. So on a touch screen, the stage is always shorter than the window.
+- The page keeps its own colors under Chromium's automatic dark theme. If that's forced on while the device is in light mode, Chromium lets no page refuse it, and just the sausages and the stage keep theirs.
 - An encore's link always opens the same level. That depends on solver.stet and the rules, as well as on encore.stet.
 - If the browser's storage is full, the game goes on. Every win that can't be saved says so while its applause is showing, whatever was dismissed before. The win is saved with that tab's next one that fits, along with whatever other tabs have saved, and is lost if the page is reloaded first. If another tab has meanwhile saved something that this version can't keep, this one saves no more until it's reloaded.
 - **With storage full, a winding or a hint that doesn't fit lasts only in its tab, until a reload.** No notice says so. After the reload the level has whatever last fitted, so such a hint no longer counts.
@@ -144,8 +146,9 @@ These hold whatever was stored.
 - That hints ignore chalk, which pieces are flagged as unwanted, and the size of the pieces on the counter.
 - Which level the game picks up at, which encore is the first unsolved, that an existing save keeps its meaning, and what happens when storage is full or damaged, or two tabs save, or both. That includes the applause's warning, and giving up room to a win, which is tried against Chromium's real quota.
 - All else that the page shows and does: the drawing, the ledge, the slate, the tickets, the count, clicks, drags, touch, keys, the focus, addresses and small windows.
+- That the rings and the open jaws show while the page animates, and that its colors last under the automatic dark theme. The scripts in test/ read Chromium's pixels, from the start of a level to its applause.
 
-The sounds are played in the tests, but nothing checks how they sound. The animations were only looked at in still pictures.
+The sounds are played in the tests, but nothing checks how they sound. Each animation is checked at one moment, and not as it moves.
 
 ## The code
 

@@ -14,6 +14,9 @@
   --font-heading: Rockwell, "Roboto Slab", Georgia, "Liberation Serif", serif;
 }
 
+/* A flavor is told by its color, so a browser's automatic dark theme mustn't repaint anything. */
+:root, .theatre { color-scheme: only light; }
+
 body { background: var(--night); }
 
 .theatre {

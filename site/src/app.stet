@@ -8,6 +8,7 @@ import ./help { Help }
 import ./memory
 import ./playbill { Playbill }
 import ./round { Round }
+import ./sausage { DarkPaints }
 import ./shield { Shield }
 import ./show { Show }
 import ./solver
@@ -67,6 +68,7 @@ view Page() {
     <Show key={game.round.bill.label()}/>
     if @shows_programme { <Playbill on.close={@shows_programme = false}/> }
     if @shows_help { <Help on.close={@shows_help = false}/> }
+    <DarkPaints/>
     <Shield/>
     <tooltips.Tooltips/>
   </div>

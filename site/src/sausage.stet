@@ -2,6 +2,26 @@
 import ./board { Flavor }
 import ./layout { Pose }
 
+// On a light device, Chromium's automatic dark theme can't be refused. It lightens the dark colors
+// of a small picture, unless they're in a gradient. So each is a gradient of one color, which the
+// page draws once for all of its sausages.
+pub view DarkPaints() {
+  <svg class="paints" aria-hidden="true">
+    <Paint id="pork-edge"/>
+    <Paint id="spicy-skin"/>
+    <Paint id="spicy-edge"/>
+    <Paint id="herb-edge"/>
+    <Paint id="herb-marks"/>
+    <Paint id="pudding-skin"/>
+    <Paint id="pudding-edge"/>
+  </svg>
+}
+
+// By default a gradient is sized to its shape, and wouldn't paint a level line at all.
+view Paint(id: HtmlName) {
+  <linearGradient id={id} gradientUnits="userSpaceOnUse"><stop/></linearGradient>
+}
+
 pub view Sausage(flavor: Flavor) {
   <g class="sausage {flavor.name}">
     <path class="twist" d="M -44 0 H 44"/>
