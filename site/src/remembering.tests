@@ -315,6 +315,23 @@ test "a move after a win keeps the chalk again, unless another tab has changed i
   }
 }
 
+test "a move after a win keeps no chalk if another tab has chalked since, though that tab won too" {
+  (first, second) = (open_tab("/?level=1"), open_tab("/?level=1"))
+  chalk(first, [3])
+  win_first_level(first)
+  is_second_idle = each(false, true)
+  if not is_second_idle {
+    chalk(second, [5])
+    win_first_level(second)
+  }
+
+  first.click("See my winding")
+  first.click("Unwind")
+  first.reload()
+  expect marks(first).join("") == if is_second_idle { "Joint 3, missed" } else { "" }
+  expect wound_count(first) == 1
+}
+
 test "chalk that's damaged or doesn't fit the string is dropped, and nothing else is lost" {
   tab = open_tab("/?level=2")
 
