@@ -32,7 +32,8 @@ data Memory {
   is_won: Bool = false,
   has_star: Bool = false,
   was_win_hinted: Bool = false,
-  marks: Set<Int>? = none,  // This is none if nobody has chalked or wiped since the last win.
+  marks: Set<Int> = Set(),
+  chalk_changes: Int = 0,
 }
 
 data Visit {
@@ -40,7 +41,7 @@ data Visit {
   wound: Int = 0,
   is_hinted: Bool = false,
   marks: Set<Int> = Set(),
-  has_just_won: Bool = false,
+  chalk_changes_at_win: Int? = none,  // This is none unless it has won, and not moved since.
   is_won: Bool = false,
   was_win_hinted: Bool = false,
 }
@@ -51,7 +52,7 @@ fn begin_visit(tab: BrowserTab, level: Int, memory: Memory) -> Visit {
     level,
     wound: memory.wound,
     is_hinted: memory.is_hinted,
-    marks: memory.marks else Set(),
+    marks: memory.marks,
     is_won: memory.is_won,
     was_win_hinted: memory.was_win_hinted,
   }
@@ -62,16 +63,16 @@ fn move_string(wound: Int, edit visit: Visit, edit memory: Memory) {
   visit.wound = wound
   memory.wound = wound
   if visit.is_hinted { memory.is_hinted = true }
-  if visit.has_just_won and memory.marks is none and not visit.marks.is_empty() {
-    memory.marks = visit.marks
+  if visit.chalk_changes_at_win == memory.chalk_changes and not visit.marks.is_empty() {
+    change_chalk(edit visit, edit memory)
   }
 
-  visit.has_just_won = false
+  visit.chalk_changes_at_win = none
 }
 
 fn change_chalk(edit visit: Visit, edit memory: Memory) {
   memory.marks = visit.marks
-  visit.has_just_won = false
+  memory.chalk_changes += 1
   if visit.is_hinted { memory.is_hinted = true }
 }
 
@@ -89,12 +90,13 @@ fn bite(tab: BrowserTab, edit visit: Visit, edit memory: Memory) {
     is_won: true,
     has_star: memory.has_star or not visit.is_hinted,
     was_win_hinted: visit.is_hinted,
+    chalk_changes: memory.chalk_changes,
   }
 
   visit.is_won = true
   visit.was_win_hinted = visit.is_hinted
   expect remark(tab).contains("a star for needing no hint") == not visit.is_hinted
-  visit.has_just_won = true
+  visit.chalk_changes_at_win = memory.chalk_changes
   tab.click("See my winding")
 }
 
@@ -148,15 +150,19 @@ fn take_step(tab: BrowserTab, step: Step, edit visit: Visit, edit memories: List
   }
 }
 
+fn open_two_tabs() -> List<BrowserTab> {
+  first = open_blank_tab()
+
+  // Sound would move these long tests to a real browser.
+  first.store(:local, "sound", "false")
+  first.visit("/?level=1")
+  [first, open_tab("/?level=1")]
+}
+
 test "through reloads, levels and tabs, windings and chalk come back, and only unhinted wins get stars" {
   set_time_limit(3m)
   var rng = random.new(each(0..8))
-  first = open_blank_tab()
-
-  // Sound would move this long test to a real browser.
-  first.store(:local, "sound", "false")
-  first.visit("/?level=1")
-  tabs = [first, open_tab("/?level=1")]
+  tabs = open_two_tabs()
   var visits = List.filled(2, Visit { level: 1 }), memories = List.filled(2, Memory {})
   for _ in 0..85 {
     (which, step) = (rng.below(2), Step.all[rng.below(Step.all.size)])
@@ -175,10 +181,27 @@ test "through reloads, levels and tabs, windings and chalk come back, and only u
       }
     }
 
-    saved = json.decode<Progress>(first.stored(:local, "progress") else "\{}")
+    saved = json.decode<Progress>(tabs[0].stored(:local, "progress") else "\{}")
     for i, memory in memories {
       expect saved.solved.has("Level {i + 1}") == memory.is_won
       expect saved.starred.has("Level {i + 1}") == memory.has_star
     }
+  }
+}
+
+test "whatever another tab does after a win, the next move keeps the chalk just if it's unchanged" {
+  tabs = open_two_tabs()
+  var visits = List.filled(2, Visit { level: 1 }), memories = List.filled(2, Memory {})
+
+  // The second tab begins with a mark, and the first with that and another.
+  var steps: List<(Int, Step)> = [(1, :chalk), (0, :reload), (0, :wind), (0, :chalk), (0, :win)]
+  for _ in 0..3 { steps.push((1, each(Step.chalk, :wipe, :win, :start_over))) }
+  for (which, step) in steps + [(0, :unwind), (0, :reload)] {
+    take_step(tabs[which], step, edit visits[which], edit memories)
+  }
+
+  expect tabs[0].count(css(".joint[aria-pressed=true]")) == visits[0].marks.size
+  for joint in visits[0].marks {
+    expect tabs[0].attribute(css("#joint-{joint}"), "aria-pressed") == "true"
   }
 }
