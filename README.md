@@ -68,7 +68,7 @@ The brief is in SPEC.md. It leaves these open, and the owner or the page has dec
 - Chalk is no hint, and costs no star. Changing it in a hinted visit keeps that hint, as a move does. It leaves the butcher's remark and a hint's arrow as they are.
 - Each level keeps its chalk, even with the string at the hook. A win clears it, though **See my winding** still shows it.
 - With two tabs on one level, the latest change to the chalk is kept, and wiping it is a change. Chalking never replaces a kept winding, and no tab's marks change because of another tab.
-- A move never replaces kept chalk. The first move after a win keeps that tab's marks again, unless another tab has changed the chalk since. A move in any other tab doesn't bring cleared chalk back.
+- A move never replaces kept chalk. The first move after a win keeps that tab's marks again, unless another tab has changed the chalk since, even if it then won too. A win alone is no change. A move in any other tab doesn't bring cleared chalk back.
 - If kept chalk is damaged, or names a joint that the string hasn't got, that level opens with none, and nothing else is lost.
 - With storage full, chalk lasts in its tab until a reload, with no notice.
 - In a window that's at most 700 wide or 600 high, the slate is a panel that **Chalk** opens. What the plan fills and how far off the next mark is stay on the page.

@@ -24,8 +24,8 @@ pub var round = opening_round()
 pub live forecast = @round.forecast()
 pub live tally = @round.tally()
 
-// This is true from a win until the player next changes the string or the chalk.
-var is_chalk_cleared = false
+// What a win left in place of this tab's chalk, until the player next changes the string or the chalk.
+var clearing_note: Text? = none
 
 fn opening_round() -> Round { begin_visit(@wanted_bill) }
 
@@ -52,7 +52,7 @@ task follow_address {
   if @round.bill == @wanted_bill { return }
   take_bite.stop()
   @round = begin_visit(@wanted_bill)
-  @is_chalk_cleared = false
+  @clearing_note = none
 }
 
 // An encore is shared by its link, so one that the game picks up by itself needs its address.
@@ -79,13 +79,13 @@ pub fn run(control: Control) {
 
   if @round.chalk != chalk_before {
     memory.keep_chalk(@round)
-    @is_chalk_cleared = false
+    @clearing_note = none
   }
 
   if @round.wound.joints == joints_before { return }
   memory.keep_move(@round)
-  if @is_chalk_cleared { memory.restore_chalk(@round) }
-  @is_chalk_cleared = false
+  if @clearing_note is some(note) { memory.restore_chalk(@round, note) }
+  @clearing_note = none
   sounds.pluck(@round.wound.laid_count())
 }
 
@@ -106,7 +106,7 @@ action take_bite() {
     // Another tab may have had a hint since the round began.
     if memory.is_hinted(@round.bill) { @round.count_hint() }
     save_win(@round)
-    @is_chalk_cleared = true
+    @clearing_note = memory.note_clearing(@round)
   }
 
   @round.next_phase()

@@ -14,6 +14,7 @@ import ./round { Round, is_won }
 const key_prefix = "unfinished/"
 const chalk_prefix = "chalk/"
 const answer_prefix = "answer/"
+const note_prefix = "cleared at "
 
 // Something that didn't fit. It lasts until a reload, or until another tab replaces what's stored.
 data Unsaved { text: Text?, in_place_of: Text? }
@@ -68,7 +69,7 @@ pub fn keep_move(moved: Round) {
 
 pub fn kept_chalk(bill: Bill) -> Chalk? { json.try_decode<Chalk>(try recall(chalk_name(bill))) }
 
-// Wiped chalk is stored too, so that `restore_chalk` can tell it from chalk that a win has cleared.
+// Wiped chalk is stored too, so that it overtakes what didn't fit in another tab.
 pub fn keep_chalk(chalked: Round) {
   if chalked.was_hinted { keep_hint(chalked.bill) }
 
@@ -77,9 +78,23 @@ pub fn keep_chalk(chalked: Round) {
   store(chalk_name(chalked.bill), json.encode(chalked.chalk))
 }
 
+// A win that clears marks leaves a dated note in their place, which reads as no chalk. Any change to
+// the chalk replaces the note and another win doesn't, so while it's there, nothing has changed.
+fn clearing_note(bill: Bill) -> Text? {
+  text = try recall(chalk_name(bill))
+  if text.starts_with(note_prefix) { text } else { none }
+}
+
+// Returns the note, or none if there are no marks to restore.
+pub fn note_clearing(won: Round) -> Text? {
+  if won.chalk.joints.is_empty() { return none }
+  if clearing_note(won.bill) is none { store(chalk_name(won.bill), "{note_prefix}{Clock.now()}") }
+  clearing_note(won.bill)
+}
+
 // Keeps the chalk that a win cleared, unless another tab has changed it since.
-pub fn restore_chalk(won: Round) {
-  if recall(chalk_name(won.bill)) is none and not won.chalk.joints.is_empty() { keep_chalk(won) }
+pub fn restore_chalk(won: Round, note: Str) {
+  if clearing_note(won.bill) == note { keep_chalk(won) }
 }
 
 pub fn kept_answer(bill: Bill) -> Draft? { json.try_decode<Draft>(try recall(answer_name(bill))) }
@@ -91,7 +106,7 @@ pub fn keep_answer(won: Round) {
 }
 
 pub fn forget(bill: Bill) {
-  store(chalk_name(bill), none)
+  if clearing_note(bill) is none { store(chalk_name(bill), none) }
   store(draft_name(bill), none)
   store(hint_name(bill), none)
 }

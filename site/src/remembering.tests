@@ -332,6 +332,18 @@ test "a move after a win keeps no chalk if another tab has chalked since, though
   expect wound_count(first) == 1
 }
 
+test "with storage full, a move after a win keeps the chalk in its tab" {
+  tab = open_tab("/?level=1")
+  chalk(tab, [2])
+  tab.set_storage_full(true)
+  win_first_level(tab)
+  tab.click("See my winding")
+  tab.click("Start over")
+  go_to_level(tab, 2)
+  tab.back()
+  expect marks(tab) == ["Joint 2, ahead"]
+}
+
 test "chalk that's damaged or doesn't fit the string is dropped, and nothing else is lost" {
   tab = open_tab("/?level=2")
 
