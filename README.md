@@ -14,13 +14,6 @@ The page is HTML and SVG, written in Stet. Stet's pages are experimental, and th
     stet prove          # proves the claims
     stet release        # writes the site to site/dist
 
-## Open questions
-
-The ticket for **How I won** doesn't mention two of the rules that must always hold, so they were kept where it would have broken them.
-
-- Should showing a hinted win cost the star? It does, since otherwise a player could follow the hints, reload, press **How I won** and bite for a star.
-- May a remembered winding be lost to make room for a win? It may, as the last thing to go, though the ticket says that only another win changes it.
-
 ## The rules
 
 The brief is in SPEC.md. It leaves these open, and the owner or the page has decided them so.
@@ -52,7 +45,7 @@ The brief is in SPEC.md. It leaves these open, and the owner or the page has dec
 
 ### How I won
 
-- Each level remembers the winding of its latest win, from any tab. Only another win changes that, and another tab's shows from the next visit.
+- Each level remembers the winding of its latest win, from any tab. Only another win changes that, though it may be the last thing to give up its room to a win. Another tab's shows from the next visit.
 - **How I won** puts that winding on the pegs, unbitten. It's a move, so it replaces the winding that was there, the level keeps it, and **Unwind** goes back through it. The chalk stays.
 - The button is disabled from the start of a bite until the string is tied up again, and while that very winding is on the pegs. After a first win it appears with the applause.
 - If that win was hinted, its winding is one that was kept from a hinted visit. Showing it makes this visit hinted, and the hint counts against the level again, even after **Start over**. A visit that doesn't press the button can still earn the star.
@@ -145,7 +138,7 @@ These hold whatever was stored.
 - That a win's winding does come back, that it's the latest from any tab, that showing it is kept as a move, and when the button is there and enabled. The same model checks the button and its stars.
 - That hints ignore chalk, which pieces are flagged as unwanted, and the size of the pieces on the counter.
 - Which level the game picks up at, which encore is the first unsolved, that an existing save keeps its meaning, and what happens when storage is full or damaged, or two tabs save, or both. That includes the applause's warning, and giving up room to a win, which is tried against Chromium's real quota.
-- All else that the page shows and does: the drawing, the ledge, the slate, the tickets, the count, clicks, drags, touch, keys, the focus, addresses and small windows.
+- All else that the page shows and does: the drawing, the ledge, the slate, the tickets, the count, clicks, double presses, drags, touch, keys, the focus, addresses and small windows.
 - That the rings and the open jaws show while the page animates, and that its colors last under the automatic dark theme. The scripts in test/ read Chromium's pixels, from the start of a level to its applause.
 
 The sounds are played in the tests, but nothing checks how they sound. Each animation is checked at one moment, and not as it moves.
