@@ -24,7 +24,8 @@ pub var round = opening_round()
 pub live forecast = @round.forecast()
 pub live tally = @round.tally()
 
-// What a win left in place of this tab's chalk, until the player next changes the string or the chalk.
+// What a win left in place of this tab's chalk, until the player next changes the string or the
+// chalk.
 var clearing_note: Text? = none
 
 fn opening_round() -> Round { begin_visit(@wanted_bill) }

@@ -78,8 +78,8 @@ pub fn keep_chalk(chalked: Round) {
   store(chalk_name(chalked.bill), json.encode(chalked.chalk))
 }
 
-// A win that clears marks leaves a dated note in their place, which reads as no chalk. Any change to
-// the chalk replaces the note and another win doesn't, so while it's there, nothing has changed.
+// A win that clears marks leaves a dated note in their place, which reads as no chalk. Any change
+// to the chalk replaces the note and another win doesn't, so while it's there, nothing has changed.
 fn clearing_note(bill: Bill) -> Text? {
   text = try recall(chalk_name(bill))
   if text.starts_with(note_prefix) { text } else { none }
