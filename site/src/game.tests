@@ -1,8 +1,8 @@
 import test_tabs { BrowserTab, css, open_blank_tab, open_tab, role, wait }
 import ./encore
 import ./playing {
-  bite_and_wait, drawn_links, heading, labels, press_pegs, remark, warns_of_unsaved_win,
-  wound_count,
+  bite_and_wait, drawn_links, heading, labels, open_in_silence, press_pegs, remark,
+  warns_of_unsaved_win, wound_count,
 }
 import ./samples { at }
 import ./sketch
@@ -22,10 +22,7 @@ fn solved_levels(tab: BrowserTab) -> List<Text> {
 
 test "every level can be won on the page, one after another" {
   set_time_limit(2m)
-  tab = open_tab("/")
-
-  // Sound would move this long test to a real browser.
-  tab.click("Sound")
+  tab = open_in_silence("/")
   for index, script in programme.scripts {
     expect heading(tab) == "Level {index + 1}: {script.title}"
     press_pegs(tab, script.level().known_winding.wound_pegs())

@@ -1,6 +1,6 @@
 import random
 import test_tabs { BrowserTab, css, open_blank_tab, open_tab, role }
-import ./playing { bite_and_wait, labels, press_pegs, wind_two_fours }
+import ./playing { bite_and_wait, labels, open_in_silence, press_pegs, wind_two_fours }
 import ./programme { Bill }
 import ./samples { at }
 
@@ -41,10 +41,7 @@ test "a piece that nobody would take is flagged, and the last can have a custome
 test "after any winding, the bite serves just whom the ledge and the tickets showed" {
   set_time_limit(2m)
   var rng = random.new(each(0..6))
-  tab = open_blank_tab()
-
-  // Sound would move this long test to a real browser.
-  tab.store(:local, "sound", "false")
+  tab = open_in_silence("/")
   for bill in [Bill.level(5), :level(13), :level(17), :encore(1 + rng.below(100))] {
     tab.visit("/{bill.address()}")
     var wound = bill.level_to_play().start()

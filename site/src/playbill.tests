@@ -1,6 +1,6 @@
 import json
 import test_tabs { BrowserTab, css, open_blank_tab, role, wait }
-import ./playing { award, heading }
+import ./playing { award, expect_in_sight, heading }
 import ./progress { Progress }
 
 with test_tabs
@@ -26,15 +26,6 @@ test "the programme lists the won encores and the first unsolved one, in order" 
   expect tab.address() == "/?encore=10" and heading(tab).starts_with("Encore 10: ")
 }
 
-fn is_in_window(tab: BrowserTab, target: Str, width: Int, height: Int) -> Bool {
-  tab.bounding_boxes(target).all(
-    box => box.x >= 0.0
-      and box.x + box.width <= F64(width)
-      and box.y >= 0.0
-      and box.y + box.height <= F64(height)
-  )
-}
-
 test "with hundreds of encores on a phone, the last can be chosen, and Close stays in sight" {
   set_time_limit(2m)
   won = Set.of(List.filled_by(300, i => "Encore {i + 1}"))
@@ -50,8 +41,7 @@ test "with hundreds of encores on a phone, the last can be chosen, and Close sta
 
   tab.scroll_by(role(:dialog), 0.0, 100_000.0)
   wait(1s)
-  expect is_in_window(tab, "Encore 301", width, height)
-    and is_in_window(tab, "Close", width, height)
+  for target in ["Encore 301", "Close"] { expect_in_sight(tab, target, width, height) }
   tab.click("Close")
   expect not tab.is_visible(role(:dialog))
   tab.click("Programme")

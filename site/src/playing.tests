@@ -5,6 +5,14 @@ import ./grid { Spot }
 import ./layout
 import ./words
 
+// Sound would move a long test to a real browser. It stays off in any tab that's opened later.
+pub fn open_in_silence(address: Str) -> BrowserTab {
+  tab = open_blank_tab()
+  tab.store(:local, "sound", "false")
+  tab.visit(address)
+  tab
+}
+
 pub fn open_on_touch_screen(level: Int, width: Int, height: Int) -> BrowserTab {
   tab = open_blank_tab()
   tab.add_touch_screen()
@@ -121,8 +129,8 @@ pub fn marks(tab: BrowserTab) -> List<Text> {
 
 pub fn plan_summary(tab: BrowserTab) -> Text { tab.texts(css(".summary span")).join(" ") }
 
-pub fn expect_in_sight(tab: BrowserTab, selector: Str, width: Int, height: Int) {
-  boxes = tab.bounding_boxes(css(selector))
+pub fn expect_in_sight(tab: BrowserTab, target: Str, width: Int, height: Int) {
+  boxes = tab.bounding_boxes(target)
   expect not boxes.is_empty()
   for box in boxes {
     expect box.x >= 0.0 and box.x + box.width <= F64(width)

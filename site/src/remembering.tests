@@ -3,8 +3,8 @@ import json
 import test_tabs { BrowserTab, css, open_tab, role, wait }
 import ./draft { Draft }
 import ./playing {
-  Award, award, bite_and_wait, chalk, go_to_level, marks, press_pegs, remark, warns_of_unsaved_win,
-  wound_count,
+  Award, award, bite_and_wait, chalk, go_to_level, marks, open_in_silence, press_pegs, remark,
+  warns_of_unsaved_win, wound_count,
 }
 import ./programme
 import ./progress { Progress }
@@ -345,10 +345,7 @@ test "with storage full, a move after a win keeps the chalk in its tab" {
 }
 
 test "chalk that's damaged or doesn't fit the string is dropped, and nothing else is lost" {
-  tab = open_tab("/?level=2")
-
-  // Sound would move this long test to a real browser.
-  tab.click("Sound")
+  tab = open_in_silence("/?level=2")
   chalk(tab, [3])
   go_to_level(tab, 1)
   press_pegs(tab, [at(8, -2)])

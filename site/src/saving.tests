@@ -2,7 +2,7 @@
 import json
 import random
 import test_tabs { BrowserTab, open_tab }
-import ./playing { bite_and_wait, press_pegs, warns_of_unsaved_win }
+import ./playing { bite_and_wait, open_in_silence, press_pegs, warns_of_unsaved_win }
 import ./programme
 import ./progress { Progress }
 
@@ -29,10 +29,7 @@ fn stored_awards(tab: BrowserTab) -> Set<Text> {
 test "a win that fits saves all that its tab has won, and erases nothing, and any other says so" {
   set_time_limit(2m)
   var rng = random.new(each(0..8))
-  tabs = [open_tab("/"), open_tab("/")]
-
-  // Sound would move this long test to a real browser.
-  tabs[0].click("Sound")
+  tabs = [open_in_silence("/"), open_tab("/")]
   var expected = Set<Text>(), since_reload: List<List<Text>> = [[], []]
   var is_unsaved = [false, false]
   for number in 1..=12 {

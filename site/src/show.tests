@@ -2,7 +2,8 @@
 import test_tabs { BrowserTab, css, open_blank_tab, open_tab, role, wait }
 import ./grid { Spot }
 import ./playing {
-  award, bite_and_wait, chalk, expect_in_sight, go_to_level, marks, press_pegs, remark, wound_count,
+  award, bite_and_wait, chalk, expect_in_sight, go_to_level, marks, open_in_silence,
+  open_on_touch_screen, press_pegs, remark, wound_count,
 }
 import ./programme
 import ./samples { at }
@@ -138,10 +139,7 @@ test "a save from before wins were remembered keeps its star, and has no button 
 }
 
 test "a remembered winding that's damaged or doesn't win has no button, and nothing else is lost" {
-  tab = open_tab("/?level=1")
-
-  // Sound would move this long test to a real browser.
-  tab.click("Sound")
+  tab = open_in_silence("/?level=1")
   win(tab, first_answer)
   tab.click("Next level")
   win(tab, second_answer)
@@ -218,17 +216,9 @@ test "How to play explains the button, and what it does to a star" {
   expect tab.has_text(role(:dialog), "If that win had a hint, showing it counts as that hint again")
 }
 
-fn open_on_phone(level: Int, width: Int, height: Int) -> BrowserTab {
-  tab = open_blank_tab()
-  tab.add_touch_screen()
-  tab.visit("/?level={level}")
-  tab.resize(width, height)
-  tab
-}
-
 fn expect_all_in_sight(tab: BrowserTab, width: Int, height: Int) {
   parts = "h1, #stage, .ledge, .measures span, .ticket, .big, .tools button, .how-i-won, .slate"
-  expect_in_sight(tab, parts, width, height)
+  expect_in_sight(tab, css(parts), width, height)
   expect tab.count(css(".ticket")) == 7 and tab.is_visible("How I won")
   expect not tab.overflows_horizontally(css("html"))
 }
@@ -236,7 +226,7 @@ fn expect_all_in_sight(tab: BrowserTab, width: Int, height: Int) {
 test "on a phone, the largest level is all in sight with the button, and after a win or a miss" {
   set_time_limit(2m)
   (width, height) = each((390, 800), (800, 380), (667, 375))
-  tab = open_on_phone(18, width, height)
+  tab = open_on_touch_screen(18, width, height)
   answer = programme.scripts[17].level().known_winding.wound_pegs()[1..]
   win(tab, answer)
   expect_all_in_sight(tab, width, height)
@@ -261,7 +251,7 @@ fn places(tab: BrowserTab) -> List<(F64, F64)> {
 test "on a phone, the button pushes nothing down" {
   set_time_limit(2m)
   (width, height) = each((320, 800), (390, 800), (800, 380), (667, 375))
-  tab = open_on_phone(1, width, height)
+  tab = open_on_touch_screen(1, width, height)
   without_button = places(tab)
   tab.reload()
   win(tab, first_answer)

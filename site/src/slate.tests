@@ -1,8 +1,8 @@
 import test_tabs { BrowserTab, css, open_blank_tab, open_tab, role, wait }
 import ./layout
 import ./playing {
-  award, bite_and_wait, chalk, click_pegs, expect_in_sight, labels, marks, plan_summary, press_pegs,
-  remark, wind_two_fours, wound_count,
+  award, bite_and_wait, chalk, click_pegs, expect_in_sight, labels, marks, open_on_touch_screen,
+  plan_summary, press_pegs, remark, wind_two_fours, wound_count,
 }
 import ./samples { at }
 
@@ -136,11 +136,8 @@ test "a narrow window's panel says all that the slate does in a wide one" {
 test "on a phone, every joint is easy to hit with a finger, with the orders in sight" {
   set_time_limit(2m)
   (width, height) = each((390, 800), (800, 380), (667, 375))
-  tab = open_blank_tab()
-  tab.add_touch_screen()
-  tab.visit("/?level=18")
-  tab.resize(width, height)
-  expect_in_sight(tab, ".opener", width, height)
+  tab = open_on_touch_screen(18, width, height)
+  expect_in_sight(tab, css(".opener"), width, height)
   tab.tap("Chalk")
   wait(1s)
   joints = tab.bounding_boxes(css(".joint"))
@@ -148,7 +145,7 @@ test "on a phone, every joint is easy to hit with a finger, with the orders in s
   for joint in [4, 8, 13, 15, 18, 24] { tab.tap("Joint {joint}") }
   expect tab.has_text(role(:dialog), "The plan fills 7 of 7 orders.")
   expect tab.bounding_boxes(css(".joint")) == joints
-  expect_in_sight(tab, ".panel, .joint, .planned-piece, .ticket", width, height)
+  expect_in_sight(tab, css(".panel, .joint, .planned-piece, .ticket"), width, height)
   expect not tab.overflows_horizontally(css("html"))
     and not tab.overflows_horizontally(css(".panel"))
   panel = tab.bounding_box(css(".panel"))
@@ -159,7 +156,6 @@ test "on a phone, every joint is easy to hit with a finger, with the orders in s
 
 test "the stage, the ledge, the orders, Bite! and the plan are in sight together" {
   set_time_limit(2m)
-  tab = open_blank_tab()
   (width, height, has_touch) = each(
     (800, 380, true),
     (800, 380, false),
@@ -169,14 +165,13 @@ test "the stage, the ledge, the orders, Bite! and the plan are in sight together
     (1024, 768, true),
     (1280, 720, false),
   )
-  if has_touch { tab.add_touch_screen() }
-  tab.visit("/?level=18")
+  tab = if has_touch { open_on_touch_screen(18, width, height) } else { open_tab("/?level=18") }
   tab.resize(width, height)
   wind_two_fours(tab)
   tab.click("Hint")
   expect_in_sight(
     tab,
-    "h1, #stage, .ledge, .measures span, .buyer, .ticket, .bite, .slate",
+    css("h1, #stage, .ledge, .measures span, .buyer, .ticket, .bite, .slate"),
     width,
     height,
   )

@@ -3,7 +3,9 @@ import json
 import random
 import test_tabs { BrowserTab, css, open_blank_tab, open_tab }
 import ./grid { Spot }
-import ./playing { bite_and_wait, chalk, go_to_level, press_pegs, remark, wound_count }
+import ./playing {
+  bite_and_wait, chalk, go_to_level, open_in_silence, press_pegs, remark, wound_count,
+}
 import ./programme
 import ./progress { Progress }
 import ./samples { at }
@@ -150,19 +152,10 @@ fn take_step(tab: BrowserTab, step: Step, edit visit: Visit, edit memories: List
   }
 }
 
-fn open_two_tabs() -> List<BrowserTab> {
-  first = open_blank_tab()
-
-  // Sound would move these long tests to a real browser.
-  first.store(:local, "sound", "false")
-  first.visit("/?level=1")
-  [first, open_tab("/?level=1")]
-}
-
 test "through reloads, levels and tabs, windings and chalk come back, and only unhinted wins get stars" {
   set_time_limit(3m)
   var rng = random.new(each(0..8))
-  tabs = open_two_tabs()
+  tabs = [open_in_silence("/?level=1"), open_tab("/?level=1")]
   var visits = List.filled(2, Visit { level: 1 }), memories = List.filled(2, Memory {})
   for _ in 0..85 {
     (which, step) = (rng.below(2), Step.all[rng.below(Step.all.size)])
@@ -190,7 +183,7 @@ test "through reloads, levels and tabs, windings and chalk come back, and only u
 }
 
 test "whatever another tab does after a win, the next move keeps the chalk just if it's unchanged" {
-  tabs = open_two_tabs()
+  tabs = [open_in_silence("/?level=1"), open_tab("/?level=1")]
   var visits = List.filled(2, Visit { level: 1 }), memories = List.filled(2, Memory {})
 
   // The second tab begins with a mark, and the first with that and another.
