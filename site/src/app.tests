@@ -1,6 +1,6 @@
 import test_tabs { BrowserTab, css, open_tab, role, wait }
 import ./playing { bite_and_wait, click_pegs, labels, remark, wound_count }
-import ./samples { at }
+import ./samples { at, first_answer, right_peg, top_peg }
 
 with test_tabs
 
@@ -8,21 +8,21 @@ test "a ringed peg says how many sausages it takes, and a click winds the string
   tab = open_tab("/")
   expect tab.texts(css(".peg.reachable")) == ["4", "4"]
   expect tab.is_disabled("Unwind") and tab.is_disabled("Start over")
-  click_pegs(tab, [at(8, -2)])
+  click_pegs(tab, [top_peg])
   expect wound_count(tab) == 1 and tab.texts(css(".peg.reachable")) == ["4"]
   expect tab.attribute("Peg 2 above the line, hole 5", "aria-pressed") == "true"
 }
 
 test "the string comes back by a button, or by a click on an earlier peg" {
   tab = open_tab("/")
-  click_pegs(tab, [at(8, -2), at(12, 2)])
+  click_pegs(tab, first_answer)
   tab.click("Unwind")
   expect wound_count(tab) == 1
-  click_pegs(tab, [at(12, 2), at(12, 2)])
+  click_pegs(tab, [right_peg, right_peg])
   expect wound_count(tab) == 2
-  click_pegs(tab, [at(8, -2)])
+  click_pegs(tab, [top_peg])
   expect wound_count(tab) == 1 and remark(tab).starts_with("Click a ringed peg")
-  click_pegs(tab, [at(12, 2)])
+  click_pegs(tab, [right_peg])
   tab.click("Start over")
   expect wound_count(tab) == 0
 }
@@ -42,10 +42,10 @@ test "each order has a ticket" {
 
 test "the crocodile snaps once, and the string can't be moved meanwhile" {
   tab = open_tab("/")
-  click_pegs(tab, [at(8, -2)])
+  click_pegs(tab, [top_peg])
   tab.click("Bite!")
   expect tab.is_disabled("Bite!") and tab.is_disabled("Unwind") and not tab.is_visible("SNAP!")
-  click_pegs(tab, [at(12, 2)])
+  click_pegs(tab, [right_peg])
   wait(1s)
   expect tab.is_visible("SNAP!") and wound_count(tab) == 1
   wait(10s)
@@ -54,7 +54,7 @@ test "the crocodile snaps once, and the string can't be moved meanwhile" {
 
 test "after a miss, the string is hung as it was" {
   tab = open_tab("/")
-  click_pegs(tab, [at(8, -2)])
+  click_pegs(tab, [top_peg])
   bite_and_wait(tab)
   tab.double_click("Tie them up and try again")
   expect wound_count(tab) == 1 and tab.is_enabled("Bite!")
@@ -62,7 +62,7 @@ test "after a miss, the string is hung as it was" {
 
 test "the right winding fills every order" {
   tab = open_tab("/")
-  click_pegs(tab, [at(8, -2), at(12, 2)])
+  click_pegs(tab, first_answer)
   expect tab.count(css(".stamp")) == 0
   bite_and_wait(tab)
   expect remark(tab)
@@ -75,7 +75,7 @@ test "the right winding fills every order" {
 
 test "a miss shows who went without, and which piece nobody wanted" {
   tab = open_tab("/")
-  click_pegs(tab, [at(8, -2)])
+  click_pegs(tab, [top_peg])
   bite_and_wait(tab)
   expect remark(tab) == "Oh dear! 2 pieces, and 1 of 3 orders filled."
   expect labels(tab, ".lot") == ["A piece of 2 for Mr Punch", "A piece of 6 for nobody"]
@@ -93,10 +93,10 @@ test "a bite with nothing across the line leaves the string whole" {
 test "the ledge measures the pieces that a bite would leave" {
   tab = open_tab("/")
   expect tab.texts(css(".measures span")) == ["8 in the coil"]
-  click_pegs(tab, [at(8, -2)])
+  click_pegs(tab, [top_peg])
   expect tab.texts(css(".measures span")) == ["2", "2", "+4 in the coil"]
   expect tab.count(css(".portion")) == 2
-  click_pegs(tab, [at(12, 2)])
+  click_pegs(tab, [right_peg])
   expect tab.texts(css(".measures span")) == ["2", "4", "2"]
 }
 

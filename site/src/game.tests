@@ -2,16 +2,13 @@ import test_tabs { BrowserTab, css, open_blank_tab, open_tab, role, wait }
 import ./encore
 import ./playing {
   bite_and_wait, drawn_links, heading, labels, open_in_silence, press_pegs, remark,
-  warns_of_unsaved_win, wound_count,
+  warns_of_unsaved_win, win, wound_count,
 }
-import ./samples { at }
+import ./samples { answer_to, at, eighth_answer, first_answer, right_peg, second_answer }
 import ./sketch
 import ./words
 
 with test_tabs
-
-fn wind_first_level(tab: BrowserTab) { press_pegs(tab, [at(8, -2), at(12, 2)]) }
-fn wind_second_level(tab: BrowserTab) { press_pegs(tab, [at(5, -1), at(7, -1), at(10, 2)]) }
 
 fn solved_levels(tab: BrowserTab) -> List<Text> {
   tab.click("Programme")
@@ -25,12 +22,12 @@ test "every level can be won on the page, one after another" {
   tab = open_in_silence("/")
   for index, script in programme.scripts {
     expect heading(tab) == "Level {index + 1}: {script.title}"
-    press_pegs(tab, script.level().known_winding.wound_pegs())
-    bite_and_wait(tab)
+    win(tab, answer_to(:level(index + 1)))
     tab.click("Next level")
   }
 
-  expect solved_levels(tab).size == 18 and heading(tab).starts_with("Encore 1: ")
+  titles = List.filled_by(18, i => "{i + 1} {programme.scripts[i].title}")
+  expect solved_levels(tab) == titles and heading(tab).starts_with("Encore 1: ")
   tab.visit("/")
   expect tab.address() == "/?encore=1"
 }
@@ -39,7 +36,7 @@ test "the brief's own order is two threes, a five and a spicy one" {
   tab = open_tab("/?level=8")
   expect tab.texts(css(".wish"))
     == ["3 of any kind", "3 of any kind", "5 of any kind", "4 with only spicy"]
-  press_pegs(tab, [at(5, 1), at(3, 1), at(6, -2), at(8, -2), at(13, 3)])
+  press_pegs(tab, eighth_answer)
   expect tab.name_of(css(".portion:first-child .links")) == "pork, spicy, spicy"
   ledge = [1, 2, 3, 4].map(piece => drawn_links(tab, ".portion:nth-child({piece}) .links"))
   expect ledge == ["pss", "pss", "ppppp", "ssss"]
@@ -76,8 +73,7 @@ test "a win is remembered, and the game picks up at the next level" {
   bite_and_wait(tab)
   expect solved_levels(tab).is_empty()
   tab.click("Tie them up and try again")
-  wind_first_level(tab)
-  bite_and_wait(tab)
+  win(tab, first_answer)
   expect heading(tab) == "Level 1: First Bite"
   tab.reload()
   expect heading(tab) == "Level 2: The Sidestep" and solved_levels(tab) == ["1 First Bite"]
@@ -85,7 +81,7 @@ test "a win is remembered, and the game picks up at the next level" {
 
 test "leaving in the middle of a bite keeps the win, and spares the next level" {
   tab = open_tab("/")
-  wind_first_level(tab)
+  press_pegs(tab, first_answer)
   tab.click("Bite!")
   tab.click("Programme")
   tab.click("5 Fair Shares")
@@ -98,8 +94,8 @@ test "leaving in the middle of a bite keeps the win, and spares the next level" 
 
 test "two tabs that bite at the same time both keep their wins" {
   (first, second) = (open_tab("/?level=1"), open_tab("/?level=2"))
-  wind_first_level(first)
-  wind_second_level(second)
+  press_pegs(first, first_answer)
+  press_pegs(second, second_answer)
   first.click("Bite!")
   bite_and_wait(second)
   expect solved_levels(first) == ["1 First Bite", "2 The Sidestep"]
@@ -113,7 +109,7 @@ fn win_with_storage_full() -> BrowserTab {
   tab.store(:local, "progress", `{"solved":["Level 3"],"starred":[]}`)
   tab.visit("/?level=1")
   tab.set_storage_full(true)
-  wind_first_level(tab)
+  press_pegs(tab, first_answer)
   expect not tab.is_visible(unsaved_notice)
   bite_and_wait(tab)
   tab
@@ -130,8 +126,7 @@ test "with storage full, a win lasts until a reload, the player is told, and old
 test "the game goes on while storage stays full" {
   tab = win_with_storage_full()
   tab.click("Next level")
-  wind_second_level(tab)
-  bite_and_wait(tab)
+  win(tab, second_answer)
   expect solved_levels(tab) == ["1 First Bite", "2 The Sidestep", "3 The Long Way Round"]
 }
 
@@ -139,7 +134,7 @@ test "a win that can't be saved says so, even after the notice was dismissed" {
   tab = win_with_storage_full()
   tab.click("Dismiss")
   tab.click("Next level")
-  for peg in [at(5, -1), at(7, -1), at(10, 2)] {
+  for peg in second_answer {
     press_pegs(tab, [peg])
     expect not tab.has_text(css("body"), "couldn't be saved")
   }
@@ -164,8 +159,7 @@ test "once there's room, the next win also saves the one that didn't fit" {
   tab = win_with_storage_full()
   tab.set_storage_full(false)
   tab.click("Next level")
-  wind_second_level(tab)
-  bite_and_wait(tab)
+  win(tab, second_answer)
   expect tab.stored(:local, "progress")
     == `{"solved":["Level 3","Level 1","Level 2"],"starred":["Level 1","Level 2"]}`
 }
@@ -175,8 +169,7 @@ test "once there's room, wins are saved even if another tab has saved meanwhile"
   tab.set_storage_full(false)
   tab.store(:local, "progress", `{"solved":["Level 3","Level 5"],"starred":["Level 5"]}`)
   tab.click("Next level")
-  wind_second_level(tab)
-  bite_and_wait(tab)
+  win(tab, second_answer)
   expect tab.stored(:local, "progress")
     == `{"solved":["Level 3","Level 5","Level 1","Level 2"],"starred":["Level 5","Level 1","Level 2"]}`
   expect not tab.is_visible(unsaved_notice)
@@ -187,8 +180,7 @@ test "a win that didn't fit is saved with the next, after storage is cleared to 
   tab.set_storage_full(false)
   tab.store(:local, "progress", none)
   tab.click("Next level")
-  wind_second_level(tab)
-  bite_and_wait(tab)
+  win(tab, second_answer)
   tab.reload()
   expect solved_levels(tab) == ["1 First Bite", "2 The Sidestep", "3 The Long Way Round"]
 }
@@ -199,8 +191,7 @@ test "a win that didn't fit never replaces a save that this version can't keep w
   newer = each(`{"solved":["Level 5"],"starred":[],"best_time":9}`, `{"solved":5}`)
   tab.store(:local, "progress", newer)
   tab.click("Next level")
-  wind_second_level(tab)
-  bite_and_wait(tab)
+  win(tab, second_answer)
   expect tab.stored(:local, "progress") == newer and tab.is_visible(unsaved_notice)
   expect warns_of_unsaved_win(tab)
 }
@@ -216,7 +207,7 @@ test "a nonsensical address or a damaged save opens the first level" {
 
 test "a hint points at a peg until the player moves" {
   tab = open_tab("/")
-  press_pegs(tab, [at(12, 2)])
+  press_pegs(tab, [right_peg])
   tab.click("Hint")
   expect remark(tab) == "Psst! That way won't work. Go back to the peg under the arrow."
   expect tab.name_of(css(".hint")) == "Hint: Peg 2 below the line, hole 3"
@@ -226,7 +217,7 @@ test "a hint points at a peg until the player moves" {
   expect remark(tab) == "Psst! Wind on to the peg under the arrow."
   expect tab.attribute(css(".hint"), "transform")
     == tab.attribute("Peg 2 above the line, hole 5", "transform")
-  wind_first_level(tab)
+  press_pegs(tab, first_answer)
   tab.click("Hint")
   expect remark(tab) == "Psst! You've got it. Let him bite!"
 }
@@ -235,14 +226,12 @@ test "a hint forfeits the star even after starting over, but it can be won on an
   tab = open_tab("/?level=1")
   tab.click("Hint")
   tab.press("r")
-  wind_first_level(tab)
-  bite_and_wait(tab)
+  win(tab, first_answer)
   expect remark(tab) == "That's the way to do it! Every order is filled."
   tab.click("Programme")
   expect tab.name_of(css(".award")) == "Solved"
   tab.reload()
-  wind_first_level(tab)
-  bite_and_wait(tab)
+  win(tab, first_answer)
   tab.click("Programme")
   expect tab.name_of(css(".award")) == "Solved without a hint"
 }
@@ -254,14 +243,12 @@ test "a hint stays counted after a miss, and after choosing the same level again
   tab.click("Tie them up and try again")
   tab.click("Programme")
   tab.click("1 First Bite")
-  wind_first_level(tab)
-  bite_and_wait(tab)
+  win(tab, first_answer)
   expect tab.stored(:local, "progress") == `{"solved":["Level 1"],"starred":[]}`
 
   // The next level is a new round.
   tab.click("Next level")
-  wind_second_level(tab)
-  bite_and_wait(tab)
+  win(tab, second_answer)
   expect tab.stored(:local, "progress") == `{"solved":["Level 1","Level 2"],"starred":["Level 2"]}`
 }
 
@@ -270,8 +257,7 @@ test "an encore can be won, and then the programme offers the next" {
   tab.click("Programme")
   tab.click("Encore 1")
   expect tab.address() == "/?encore=1" and heading(tab) == "Encore 1: {encore.invent(1).title}"
-  press_pegs(tab, encore.invent(1).known_winding.wound_pegs())
-  bite_and_wait(tab)
+  win(tab, answer_to(:encore(1)))
   expect remark(tab).starts_with("That's the way to do it!")
   tab.click("Programme")
   tab.click("Encore 2")

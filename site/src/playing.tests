@@ -49,6 +49,12 @@ pub fn bite_and_wait(tab: BrowserTab) {
   wait(2s)
 }
 
+pub fn win(tab: BrowserTab, pegs: [Spot]) {
+  press_pegs(tab, pegs)
+  bite_and_wait(tab)
+  expect tab.is_visible("Next level")
+}
+
 // What a screen reader calls each match.
 pub fn labels(tab: BrowserTab, selector: Str) -> List<Text> {
   List.filled_by(

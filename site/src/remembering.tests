@@ -4,20 +4,18 @@ import test_tabs { BrowserTab, css, open_tab, role, wait }
 import ./draft { Draft }
 import ./playing {
   Award, award, bite_and_wait, chalk, go_to_level, marks, open_in_silence, press_pegs, remark,
-  warns_of_unsaved_win, wound_count,
+  warns_of_unsaved_win, win, wound_count,
 }
 import ./programme
 import ./progress { Progress }
-import ./samples { at }
+import ./samples {
+  answer_to, at, eighth_answer, first_answer, right_peg, second_answer, spare_eighth_peg, top_peg,
+  winning_draft,
+}
 
 with test_tabs
 
 const plain_win = "That's the way to do it! Every order is filled."
-
-fn win_first_level(tab: BrowserTab) {
-  press_pegs(tab, [at(8, -2), at(12, 2)])
-  bite_and_wait(tab)
-}
 
 fn coil(tab: BrowserTab) -> Text { tab.texts(css(".coiled")).join("") }
 
@@ -27,21 +25,21 @@ test "a hint counts through a reload and another level, until its level is won" 
   tab.reload()
   go_to_level(tab, 2)
   go_to_level(tab, 1)
-  win_first_level(tab)
+  win(tab, first_answer)
   expect remark(tab) == plain_win and award(tab, 1) == :tick
   tab.click("See my winding")
   bite_and_wait(tab)
   expect remark(tab) == plain_win and award(tab, 1) == :tick
   tab.reload()
   expect wound_count(tab) == 0
-  win_first_level(tab)
+  win(tab, first_answer)
   expect award(tab, 1) == :star
 }
 
 test "a hint counts in a tab that was already open on its level" {
   (first, second) = (open_tab("/?level=1"), open_tab("/?level=1"))
   first.click("Hint")
-  win_first_level(second)
+  win(second, first_answer)
   expect remark(second) == plain_win and award(second, 1) == :tick
   second.click("See my winding")
   bite_and_wait(second)
@@ -54,23 +52,23 @@ test "with storage full, a hint still counts in its tab" {
   tab.click("Hint")
   go_to_level(tab, 2)
   tab.back()
-  win_first_level(tab)
+  win(tab, first_answer)
   expect remark(tab) == plain_win
 }
 
 test "a hint counts in a tab that slept through it, and whatever its text has become" {
   tab = open_tab("/?level=1")
   tab.store(:local, "unfinished/hint/Level 1", each("true", "", "sausages"), is_heard: false)
-  win_first_level(tab)
+  win(tab, first_answer)
   expect remark(tab) == plain_win
 }
 
 test "Hint's key does nothing during a bite, so the next visit can earn a star" {
   tab = open_tab("/?level=1")
-  win_first_level(tab)
+  win(tab, first_answer)
   tab.press("h")
   tab.reload()
-  win_first_level(tab)
+  win(tab, first_answer)
   expect remark(tab).ends_with("a star for needing no hint.")
 }
 
@@ -84,13 +82,13 @@ test "How to play says how a star is lost and won again" {
 test "a winding that's moved after a hinted win is kept, with its hint" {
   tab = open_tab("/?level=1")
   tab.click("Hint")
-  win_first_level(tab)
+  win(tab, first_answer)
   tab.click("See my winding")
   tab.click("Unwind")
   tab.reload()
   expect wound_count(tab) == 1
   expect tab.attribute("Peg 2 above the line, hole 5", "aria-pressed") == "true"
-  press_pegs(tab, [at(12, 2)])
+  press_pegs(tab, [right_peg])
   bite_and_wait(tab)
   expect remark(tab) == plain_win and award(tab, 1) == :tick
 }
@@ -127,16 +125,15 @@ test "each level keeps its winding through a miss, a reload and Back, until Star
 
 test "an encore keeps its winding and its hint apart from the level of its number" {
   tab = open_tab("/?encore=1")
-  answer = programme.Bill.encore(1).level_to_play().known_winding.wound_pegs()
+  answer = answer_to(:encore(1))
   tab.click("Hint")
-  press_pegs(tab, answer[..3])
+  press_pegs(tab, answer[..2])
   tab.visit("/?level=1")
-  win_first_level(tab)
+  win(tab, first_answer)
   expect award(tab, 1) == :star
   tab.visit("/?encore=1")
   expect wound_count(tab) == 2
-  press_pegs(tab, answer[3..])
-  bite_and_wait(tab)
+  win(tab, answer[2..])
   expect remark(tab) == plain_win
 }
 
@@ -144,19 +141,18 @@ const first_draft_key = "unfinished/winding/Level 1"
 
 test "a winding that can't be wound starts at the hook, and nothing else is lost" {
   tab = open_tab("/?level=2")
-  press_pegs(tab, [at(5, -1), at(7, -1), at(10, 2)])
-  bite_and_wait(tab)
+  win(tab, second_answer)
   tab.click("See my winding")
   tab.click("Unwind")
   go_to_level(tab, 1)
-  press_pegs(tab, [at(8, -2)])
+  press_pegs(tab, [top_peg])
   tab.click("Hint")
   kept = tab.stored(:local, first_draft_key) else panic("the winding was just made")
   damaged = each(kept.replace(`"column":8`, `"column":6`), kept.first_bytes(kept.size - 9), "")
   tab.store(:local, first_draft_key, damaged)
   tab.reload()
   expect wound_count(tab) == 0
-  win_first_level(tab)
+  win(tab, first_answer)
   expect award(tab, 1) == :tick and award(tab, 2) == :star
   go_to_level(tab, 2)
   expect wound_count(tab) == 2
@@ -188,11 +184,11 @@ test "a winding that didn't fit gives way to another tab's later move" {
 
 test "a hinted winding that didn't fit stays hinted, though another tab wins its level" {
   (first, second) = (open_tab("/?level=1"), open_tab("/?level=1"))
-  win_first_level(second)
+  win(second, first_answer)
   second.click("See my winding")
   first.click("Hint")
   first.set_storage_full(true)
-  press_pegs(first, [at(8, -2), at(12, 2)])
+  press_pegs(first, first_answer)
   go_to_level(first, 2)
   first.set_storage_full(false)
   bite_and_wait(second)
@@ -217,7 +213,7 @@ fn win_after_leaving_second_level(room: Int) -> BrowserTab {
   tab.click("Hint")
   press_pegs(tab, [at(5, -1), at(7, -1)])
   go_to_level(tab, 1)
-  win_first_level(tab)
+  win(tab, first_answer)
   tab
 }
 
@@ -228,7 +224,7 @@ test "a win is saved whenever it would have fitted without the windings and hint
 
   // A slot stores a note of its own that tests can't see, so only a plain win shows what fits.
   plain = open_tab("/?level=1", browser: "another")
-  press_pegs(plain, [at(8, -2), at(12, 2)])
+  press_pegs(plain, first_answer)
   plain.store(:local, first_draft_key, none)
   leave_room(plain, room)
   bite_and_wait(plain)
@@ -249,8 +245,7 @@ test "a winding gives up its room to a win before a hint does" {
   tab = win_after_leaving_second_level(210)
   tab.visit("/?level=2")
   expect wound_count(tab) == 0
-  press_pegs(tab, [at(5, -1), at(7, -1), at(10, 2)])
-  bite_and_wait(tab)
+  win(tab, second_answer)
   expect remark(tab) == plain_win
 }
 
@@ -260,7 +255,7 @@ test "a win that can't be saved at all leaves the other levels' windings and hin
   press_pegs(tab, [at(5, -1), at(7, -1)])
   go_to_level(tab, 1)
   tab.set_storage_full(true)
-  win_first_level(tab)
+  win(tab, first_answer)
   expect warns_of_unsaved_win(tab)
   tab.visit("/?level=2")
   expect wound_count(tab) == 2 and tab.stored(:local, "unfinished/hint/Level 2") is not none
@@ -285,12 +280,12 @@ test "two tabs keep a level's winding and its chalk apart" {
 test "chalking after a hinted win keeps the chalk and the hint, but not the winding" {
   tab = open_tab("/?level=1")
   tab.click("Hint")
-  win_first_level(tab)
+  win(tab, first_answer)
   tab.click("See my winding")
   chalk(tab, [2])
   tab.reload()
   expect wound_count(tab) == 0 and marks(tab) == ["Joint 2, ahead"]
-  win_first_level(tab)
+  win(tab, first_answer)
   expect remark(tab) == plain_win and award(tab, 1) == :tick
 }
 
@@ -300,8 +295,8 @@ test "a move after a win keeps the chalk again, unless another tab has changed i
   first = open_tab("/?level=1")
   chalk(first, [2])
   second = open_tab("/?level=1")
-  win_first_level(first)
-  press_pegs(second, [at(8, -2)])
+  win(first, first_answer)
+  press_pegs(second, [top_peg])
   meanwhile = each(Meanwhile.all)
   if meanwhile == :chalked { chalk(second, [2, 5]) }
   if meanwhile == :wiped { second.click("Wipe chalk") }
@@ -318,11 +313,11 @@ test "a move after a win keeps the chalk again, unless another tab has changed i
 test "a move after a win keeps no chalk if another tab has chalked since, though that tab won too" {
   (first, second) = (open_tab("/?level=1"), open_tab("/?level=1"))
   chalk(first, [3])
-  win_first_level(first)
+  win(first, first_answer)
   is_second_idle = each(false, true)
   if not is_second_idle {
     chalk(second, [5])
-    win_first_level(second)
+    win(second, first_answer)
   }
 
   first.click("See my winding")
@@ -336,7 +331,7 @@ test "with storage full, a move after a win keeps the chalk in its tab" {
   tab = open_tab("/?level=1")
   chalk(tab, [2])
   tab.set_storage_full(true)
-  win_first_level(tab)
+  win(tab, first_answer)
   tab.click("See my winding")
   tab.click("Start over")
   go_to_level(tab, 2)
@@ -348,7 +343,7 @@ test "chalk that's damaged or doesn't fit the string is dropped, and nothing els
   tab = open_in_silence("/?level=2")
   chalk(tab, [3])
   go_to_level(tab, 1)
-  press_pegs(tab, [at(8, -2)])
+  press_pegs(tab, [top_peg])
   chalk(tab, [2, 6])
   tab.click("Hint")
 
@@ -364,7 +359,7 @@ test "chalk that's damaged or doesn't fit the string is dropped, and nothing els
   )
   tab.reload()
   expect wound_count(tab) == 1 and marks(tab).is_empty()
-  win_first_level(tab)
+  win(tab, first_answer)
   expect remark(tab) == plain_win
   go_to_level(tab, 2)
   expect marks(tab) == ["Joint 3, ahead"]
@@ -403,7 +398,7 @@ test "chalk gives up its room to a win before a winding or a hint does" {
   go_to_level(tab, 3)
   chalk(tab, [1, 2, 3, 4, 5, 6, 7, 8, 9])
   go_to_level(tab, 1)
-  press_pegs(tab, [at(8, -2), at(12, 2)])
+  press_pegs(tab, first_answer)
   tab.store(:local, first_draft_key, none)
 
   leave_room(tab, 0)
@@ -424,17 +419,16 @@ test "if a winding has to give up its room to a win, so has all the chalk" {
   chalk(tab, [2])
   go_to_level(tab, 1)
   leave_room(tab, 0)
-  win_first_level(tab)
+  win(tab, first_answer)
   tab.visit("/?level=2")
   expect wound_count(tab) == 0 and marks(tab).is_empty() and award(tab, 1) == :star
 }
 
 test "with storage full, a win's winding lasts in its tab, and a reload finds the last that fitted" {
   tab = open_tab("/?level=8")
-  press_pegs(tab, [at(5, 1), at(3, 1), at(6, -2), at(8, -2), at(13, 3)])
-  bite_and_wait(tab)
+  win(tab, eighth_answer)
   tab.click("See my winding")
-  press_pegs(tab, [at(14, 2)])
+  press_pegs(tab, [spare_eighth_peg])
   tab.set_storage_full(true)
   bite_and_wait(tab)
   go_to_level(tab, 1)
@@ -451,7 +445,7 @@ test "a win's winding that doesn't fit gets no notice, and takes nothing else's 
   chalk(tab, [2])
   go_to_level(tab, 1)
   leave_room(tab, 100)
-  win_first_level(tab)
+  win(tab, first_answer)
   expect not tab.has_text(css("body"), "couldn't be saved")
   go_to_level(tab, 2)
   tab.back()
@@ -470,9 +464,7 @@ fn store_wins(tab: BrowserTab, numbers: [programme.LevelNumber]) {
   }))
 
   for bill in bills {
-    pegs = bill.level_to_play().known_winding.wound_pegs()
-    answer = Draft { level: bill.label(), pegs, was_hinted: true }
-    tab.store(:local, "unfinished/answer/{bill.label()}", json.encode(answer))
+    tab.store(:local, "unfinished/answer/{bill.label()}", json.encode(winning_draft(bill, true)))
   }
 }
 
@@ -484,7 +476,7 @@ test "another level's remembered winding gives up its room to a win, but only if
   if other != "" { tab.click(other) }
   go_to_level(tab, 1)
   leave_room(tab, 0)
-  win_first_level(tab)
+  win(tab, first_answer)
   expect not warns_of_unsaved_win(tab)
   go_to_level(tab, 2)
   expect tab.is_enabled("How I won")
@@ -497,7 +489,7 @@ test "a level's own remembered winding gives up its room to a new win before ano
   tab = open_tab("/?level=1")
   store_wins(tab, [1, 2])
   leave_room(tab, 0)
-  win_first_level(tab)
+  win(tab, first_answer)
   tab.visit("/?level=2")
   expect award(tab, 1) == :star and tab.is_enabled("How I won")
 }

@@ -1,6 +1,6 @@
 import json
 import ./programme { LevelNumber }
-import ./samples { at }
+import ./samples { at, winning_draft }
 
 type Move =
   | choose(peg: u8)
@@ -108,10 +108,6 @@ test "a draft from the first version that kept them still opens" {
   )
   round = Round(:level(1), false, draft)
   expect round.wound.wound_pegs() == [at(4, 2), at(8, -2)] and round.was_hinted
-}
-
-fn winning_draft(bill: Bill, was_hinted: Bool) -> Draft {
-  Draft { level: bill.label(), pegs: bill.level_to_play().known_winding.wound_pegs(), was_hinted }
 }
 
 test "whatever moves came first, a remembered win can be shown, with its hint" (

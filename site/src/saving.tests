@@ -2,20 +2,11 @@
 import json
 import random
 import test_tabs { BrowserTab, open_tab }
-import ./playing { bite_and_wait, open_in_silence, press_pegs, warns_of_unsaved_win }
-import ./programme
+import ./playing { go_to_level, open_in_silence, warns_of_unsaved_win, win }
 import ./progress { Progress }
+import ./samples { answer_to }
 
 with test_tabs
-
-fn win(tab: BrowserTab, number: Int, takes_hint: Bool) {
-  script = programme.scripts[number - 1]
-  tab.click("Programme")
-  tab.press_in("{number} {script.title}", "enter")
-  if takes_hint { tab.click("Hint") }
-  press_pegs(tab, script.level().known_winding.wound_pegs())
-  bite_and_wait(tab)
-}
 
 fn stored_awards(tab: BrowserTab) -> Set<Text> {
   saved = json.decode<Progress>(tab.stored(:local, "progress") else "\{}")
@@ -41,7 +32,9 @@ test "a win that fits saves all that its tab has won, and erases nothing, and an
     }
 
     tab.set_storage_full(is_full)
-    win(tab, number, takes_hint)
+    go_to_level(tab, number)
+    if takes_hint { tab.click("Hint") }
+    win(tab, answer_to(:level(number)))
     since_reload[which].push("Level {number} solved")
     if not takes_hint { since_reload[which].push("Level {number} starred") }
     if not is_full {

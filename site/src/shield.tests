@@ -1,10 +1,10 @@
 import json
 import random
 import test_tabs { BrowserTab, css, open_tab, role, wait }
-import ./draft { Draft }
 import ./layout { Point }
 import ./playing { bite_and_wait, go_to_level, heading, open_on_touch_screen, wound_count }
 import ./programme { Bill }
+import ./samples { winning_draft }
 
 with test_tabs
 
@@ -73,8 +73,7 @@ fn open_with_all_wound(pointer: Pointer, width: Int, height: Int) -> BrowserTab 
   tab = if pointer == :finger { open_on_touch_screen(1, width, height) } else { open_tab("/") }
   tab.resize(width, height)
   for bill in all_bills() {
-    pegs = bill.level_to_play().known_winding.wound_pegs()
-    draft = Draft { level: bill.label(), pegs, was_hinted: false }
+    draft = winning_draft(bill, false)
     tab.store(:local, "unfinished/winding/{bill.label()}", json.encode(draft))
     tab.store(:local, "unfinished/chalk/{bill.label()}", `{"joints":[2]}`)
   }

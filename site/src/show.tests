@@ -3,26 +3,14 @@ import test_tabs { BrowserTab, css, open_blank_tab, open_tab, role, wait }
 import ./grid { Spot }
 import ./playing {
   award, bite_and_wait, chalk, expect_in_sight, go_to_level, marks, open_in_silence,
-  open_on_touch_screen, press_pegs, remark, wound_count,
+  open_on_touch_screen, press_pegs, remark, win, wound_count,
 }
-import ./programme
-import ./samples { at }
+import ./samples { answer_to, at, eighth_answer, first_answer, second_answer, spare_eighth_peg }
 import ./words
 
 with test_tabs
 
-const first_answer: List<Spot> = [at(8, -2), at(12, 2)]
-const second_answer: List<Spot> = [at(5, -1), at(7, -1), at(10, 2)]
-
-// Level 8 is also won by these and then one more.
-const eighth_answer: List<Spot> = [at(5, 1), at(3, 1), at(6, -2), at(8, -2), at(13, 3)]
-const longer_eighth_answer: List<Spot> = eighth_answer + [at(14, 2)]
-
-fn win(tab: BrowserTab, pegs: [Spot]) {
-  press_pegs(tab, pegs)
-  bite_and_wait(tab)
-  expect tab.is_visible("Next level")
-}
+const longer_eighth_answer = eighth_answer + [spare_eighth_peg]
 
 fn is_wound_round(tab: BrowserTab, pegs: [Spot]) -> Bool {
   wound_count(tab) == pegs.size
@@ -179,7 +167,7 @@ test "a level that the programme doesn't show as won has no button" {
 
 test "an encore remembers its win apart from the level of its number" {
   tab = open_tab("/?encore=1")
-  answer = programme.Bill.encore(1).level_to_play().known_winding.wound_pegs()[1..]
+  answer = answer_to(:encore(1))
   win(tab, answer)
   tab.visit("/?level=1")
   expect not tab.is_visible("How I won")
@@ -227,7 +215,7 @@ test "on a phone, the largest level is all in sight with the button, and after a
   set_time_limit(2m)
   (width, height) = each((390, 800), (800, 380), (667, 375))
   tab = open_on_touch_screen(18, width, height)
-  answer = programme.scripts[17].level().known_winding.wound_pegs()[1..]
+  answer = answer_to(:level(18))
   win(tab, answer)
   expect_all_in_sight(tab, width, height)
   tab.reload()

@@ -1,17 +1,16 @@
 import test_tabs { BrowserTab, css, open_tab, wait }
 import ./grid { Spot }
 import ./playing {
-  bite_and_wait, drawn_links, open_on_touch_screen, point_at, press_pegs, remark, wind_two_fours,
-  wound_count,
+  bite_and_wait, drawn_links, open_on_touch_screen, point_at, press_pegs, remark, win,
+  wind_two_fours, wound_count,
 }
-import ./programme
-import ./samples { at }
+import ./samples { answer_to, at, first_answer, first_hook, right_peg, top_peg }
 
 with test_tabs
 
 test "pointing at a peg previews its strand, without winding it" {
   tab = open_tab("/")
-  point_at(tab, at(8, -2))
+  point_at(tab, top_peg)
   expect tab.count(css(".preview .sausage")) == 4 and wound_count(tab) == 0
   point_at(tab, at(2, -2))
   expect tab.count(css(".preview .sausage")) == 0
@@ -26,19 +25,19 @@ test "a preview shows the flavors that come next" {
 
 test "a drag winds each peg that it reaches, and unwinds when it goes back" {
   tab = open_tab("/")
-  point_at(tab, at(4, 2))
+  point_at(tab, first_hook)
   tab.pointer_down()
-  point_at(tab, at(8, -2))
-  point_at(tab, at(12, 2))
+  point_at(tab, top_peg)
+  point_at(tab, right_peg)
   expect wound_count(tab) == 2
 
   // The hook is two pegs back, so passing over it loses nothing.
-  point_at(tab, at(4, 2))
+  point_at(tab, first_hook)
   expect wound_count(tab) == 2
-  point_at(tab, at(8, -2))
+  point_at(tab, top_peg)
   expect wound_count(tab) == 1
   tab.pointer_up()
-  point_at(tab, at(12, 2))
+  point_at(tab, right_peg)
   expect wound_count(tab) == 1 and tab.count(css(".tug")) == 0
 }
 
@@ -130,8 +129,8 @@ test "after a miss with a long piece, the others are as large as after a win" {
   bite_and_wait(tab)
   missed = sausage_widths(tab)
   tab.click("Tie them up and try again")
-  press_pegs(tab, programme.scripts[17].level().known_winding.wound_pegs())
-  bite_and_wait(tab)
+  tab.click("Start over")
+  win(tab, answer_to(:level(18)))
   won = sausage_widths(tab)
   expect remark(tab).starts_with("That's the way to do it!")
   for i in 0..8 { expect missed[i] >= won[i] }
@@ -148,7 +147,7 @@ test "a finger that lands beside a ringed peg winds to it, and can drag on from 
 
 test "a click on the crocodile makes him bite, but a drag that ends on him doesn't" {
   tab = open_tab("/")
-  point_at(tab, at(4, 2))
+  point_at(tab, first_hook)
   tab.pointer_down()
   tab.point_at(css("#stage"), 890.0, 290.0)
   tab.pointer_up()
@@ -160,10 +159,10 @@ test "a click on the crocodile makes him bite, but a drag that ends on him doesn
 
 test "Space after a drag doesn't unwind to the peg that it began on" {
   tab = open_tab("/")
-  point_at(tab, at(4, 2))
+  point_at(tab, first_hook)
   tab.pointer_down()
-  point_at(tab, at(8, -2))
-  point_at(tab, at(12, 2))
+  point_at(tab, top_peg)
+  point_at(tab, right_peg)
   tab.pointer_up()
   tab.press("space")
   expect wound_count(tab) == 2
@@ -196,11 +195,11 @@ fn wind_by(tab: BrowserTab, gesture: Gesture, pegs: [Spot]) {
 test "after the pointer has wound the string, Space and Enter leave it alone" {
   set_time_limit(2m)
   tab = open_tab("/")
-  press_pegs(tab, [at(8, -2)])
+  press_pegs(tab, [top_peg])
 
   // Whatever had the focus before could undo the winding, if it kept it.
   tab.focus(each("Start over", "Peg 2 below the line, hole 3"))
-  wind_by(tab, each(Gesture.all), [at(8, -2), at(12, 2)])
+  wind_by(tab, each(Gesture.all), first_answer)
   for key in ["space", "enter"] {
     tab.press(key)
     expect wound_count(tab) == 2
@@ -215,7 +214,7 @@ test "after the pointer has wound the string, Space and Enter leave it alone" {
 test "a press on a stage that's partly out of the window doesn't scroll it" {
   tab = open_tab("/")
   tab.resize(1280, 200)
-  point_at(tab, at(8, -2))
+  point_at(tab, top_peg)
   before = tab.bounding_box(css("#stage"))
   expect before.y + before.height > 200.0
   tab.pointer_down()

@@ -4,7 +4,7 @@ import ./grid { Spot }
 import ./layout { Point }
 import ./playing { bite_and_wait, open_on_touch_screen, press_pegs, remark, wound_count }
 import ./programme
-import ./samples { at }
+import ./samples { at, first_hook, right_peg, top_peg }
 import ./words
 
 with test_tabs
@@ -60,7 +60,7 @@ test "a tap on a wound peg goes back to it, even if the finger slips a little" {
 
 test "a finger drags the string's end forward and back" {
   tab = open_on_touch_screen(1, 390, 800)
-  pegs = [at(4, 2), at(8, -2), at(12, 2)].map(peg => place_of(tab, peg))
+  pegs = [first_hook, top_peg, right_peg].map(peg => place_of(tab, peg))
   for (from, to) in [(0, 1), (1, 2), (2, 1)] {
     touch(tab, [pegs[from], pegs[to]])
     expect wound_count(tab) == to

@@ -8,12 +8,12 @@ import ./playing {
 }
 import ./programme
 import ./progress { Progress }
-import ./samples { at }
+import ./samples { first_answer, second_answer }
 
 with test_tabs
 
 // The windings that win levels 1 and 2. No other is tried, so a count of pegs says what's wound.
-const answers: List<List<Spot>> = [[at(8, -2), at(12, 2)], [at(5, -1), at(7, -1), at(10, 2)]]
+const answers: List<List<Spot>> = [first_answer, second_answer]
 
 type Step =
   | hint
