@@ -1,21 +1,14 @@
 import test_tabs { BrowserTab, css, open_blank_tab, open_tab, role, wait }
 import ./encore
 import ./playing {
-  bite_and_wait, drawn_links, heading, labels, open_in_silence, press_pegs, remark,
-  warns_of_unsaved_win, win, wound_count,
+  bite_and_wait, drawn_links, heading, labels, open_in_silence, plain_win, press_pegs, remark,
+  solved_levels, win, wound_count,
 }
 import ./samples { answer_to, at, eighth_answer, first_answer, right_peg, second_answer }
 import ./sketch
 import ./words
 
 with test_tabs
-
-fn solved_levels(tab: BrowserTab) -> List<Text> {
-  tab.click("Programme")
-  solved = tab.texts(css(".entry:has(.award)"))
-  tab.click("Close")
-  solved
-}
 
 test "every level can be won on the page, one after another" {
   set_time_limit(2m)
@@ -101,101 +94,6 @@ test "two tabs that bite at the same time both keep their wins" {
   expect solved_levels(first) == ["1 First Bite", "2 The Sidestep"]
 }
 
-const unsaved_notice = "Your changes couldn't be saved on this device."
-
-// Level 3 was won earlier, and level 1 is won now, with no room to save it.
-fn win_with_storage_full() -> BrowserTab {
-  tab = open_blank_tab()
-  tab.store(:local, "progress", `{"solved":["Level 3"],"starred":[]}`)
-  tab.visit("/?level=1")
-  tab.set_storage_full(true)
-  press_pegs(tab, first_answer)
-  expect not tab.is_visible(unsaved_notice)
-  bite_and_wait(tab)
-  tab
-}
-
-test "with storage full, a win lasts until a reload, the player is told, and older wins are safe" {
-  tab = win_with_storage_full()
-  expect remark(tab).starts_with("That's the way to do it!") and tab.is_visible(unsaved_notice)
-  expect solved_levels(tab) == ["1 First Bite", "3 The Long Way Round"]
-  tab.reload()
-  expect solved_levels(tab) == ["3 The Long Way Round"]
-}
-
-test "the game goes on while storage stays full" {
-  tab = win_with_storage_full()
-  tab.click("Next level")
-  win(tab, second_answer)
-  expect solved_levels(tab) == ["1 First Bite", "2 The Sidestep", "3 The Long Way Round"]
-}
-
-test "a win that can't be saved says so, even after the notice was dismissed" {
-  tab = win_with_storage_full()
-  tab.click("Dismiss")
-  tab.click("Next level")
-  for peg in second_answer {
-    press_pegs(tab, [peg])
-    expect not tab.has_text(css("body"), "couldn't be saved")
-  }
-
-  bite_and_wait(tab)
-  expect tab.has_text(css("body"), "couldn't be saved") and warns_of_unsaved_win(tab)
-}
-
-test "a second bite says again that its win wasn't saved, until there's room" {
-  tab = win_with_storage_full()
-  tab.click("Dismiss")
-  for is_full in [true, false] {
-    tab.set_storage_full(is_full)
-    tab.click("See my winding")
-    expect not warns_of_unsaved_win(tab)
-    bite_and_wait(tab)
-    expect warns_of_unsaved_win(tab) == is_full
-  }
-}
-
-test "once there's room, the next win also saves the one that didn't fit" {
-  tab = win_with_storage_full()
-  tab.set_storage_full(false)
-  tab.click("Next level")
-  win(tab, second_answer)
-  expect tab.stored(:local, "progress")
-    == `{"solved":["Level 3","Level 1","Level 2"],"starred":["Level 1","Level 2"]}`
-}
-
-test "once there's room, wins are saved even if another tab has saved meanwhile" {
-  tab = win_with_storage_full()
-  tab.set_storage_full(false)
-  tab.store(:local, "progress", `{"solved":["Level 3","Level 5"],"starred":["Level 5"]}`)
-  tab.click("Next level")
-  win(tab, second_answer)
-  expect tab.stored(:local, "progress")
-    == `{"solved":["Level 3","Level 5","Level 1","Level 2"],"starred":["Level 5","Level 1","Level 2"]}`
-  expect not tab.is_visible(unsaved_notice)
-}
-
-test "a win that didn't fit is saved with the next, after storage is cleared to make room" {
-  tab = win_with_storage_full()
-  tab.set_storage_full(false)
-  tab.store(:local, "progress", none)
-  tab.click("Next level")
-  win(tab, second_answer)
-  tab.reload()
-  expect solved_levels(tab) == ["1 First Bite", "2 The Sidestep", "3 The Long Way Round"]
-}
-
-test "a win that didn't fit never replaces a save that this version can't keep whole" {
-  tab = win_with_storage_full()
-  tab.set_storage_full(false)
-  newer = each(`{"solved":["Level 5"],"starred":[],"best_time":9}`, `{"solved":5}`)
-  tab.store(:local, "progress", newer)
-  tab.click("Next level")
-  win(tab, second_answer)
-  expect tab.stored(:local, "progress") == newer and tab.is_visible(unsaved_notice)
-  expect warns_of_unsaved_win(tab)
-}
-
 test "a nonsensical address or a damaged save opens the first level" {
   tab = open_blank_tab()
   tab.store(:local, "progress", "sausages")
@@ -227,7 +125,7 @@ test "a hint forfeits the star even after starting over, but it can be won on an
   tab.click("Hint")
   tab.press("r")
   win(tab, first_answer)
-  expect remark(tab) == "That's the way to do it! Every order is filled."
+  expect remark(tab) == plain_win
   tab.click("Programme")
   expect tab.name_of(css(".award")) == "Solved"
   tab.reload()

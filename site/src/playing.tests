@@ -34,6 +34,9 @@ pub fn click_pegs(tab: BrowserTab, pegs: [Spot]) {
   }
 }
 
+// What the butcher says of a win that earns no star.
+pub const plain_win = "That's the way to do it! Every order is filled."
+
 pub fn remark(tab: BrowserTab) -> Text { tab.texts(css(".remark")).join("") }
 
 // Whether the applause says that its win wasn't saved.
@@ -104,6 +107,13 @@ pub fn award(tab: BrowserTab, number: Int) -> Award {
     (_, 0) => :tick
     else => :star
   }
+}
+
+pub fn solved_levels(tab: BrowserTab) -> List<Text> {
+  tab.click("Programme")
+  solved = tab.texts(css(".entry:has(.award)"))
+  tab.click("Close")
+  solved
 }
 
 // On level 18, these make two fours, and leave a piece of 19.

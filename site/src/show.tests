@@ -3,7 +3,7 @@ import test_tabs { BrowserTab, css, open_blank_tab, open_tab, role, wait }
 import ./grid { Spot }
 import ./playing {
   award, bite_and_wait, chalk, expect_in_sight, go_to_level, marks, open_in_silence,
-  open_on_touch_screen, press_pegs, remark, win, wound_count,
+  open_on_touch_screen, plain_win, press_pegs, remark, win, wound_count,
 }
 import ./samples { answer_to, at, eighth_answer, first_answer, second_answer, spare_eighth_peg }
 import ./words
@@ -191,7 +191,7 @@ test "showing a hinted win earns no star, but a later visit that doesn't show it
   }
 
   win(tab, first_answer[wound_count(tab)..])
-  expect remark(tab) == "That's the way to do it! Every order is filled." and award(tab, 1) == :tick
+  expect remark(tab) == plain_win and award(tab, 1) == :tick
   tab.reload()
   win(tab, first_answer)
   expect award(tab, 1) == :star
