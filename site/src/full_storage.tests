@@ -1,7 +1,7 @@
 // What the page does when the browser's storage is full.
 import json
 import random
-import test_tabs { BrowserTab, css, open_blank_tab, open_tab, role, wait }
+import test_tabs { BrowserTab, css, open_blank_tab, open_tab }
 import ./playing {
   Award, award, bite_and_wait, chalk, go_to_level, marks, open_in_silence, plain_win, press_pegs,
   remark, solved_levels, warns_of_unsaved_win, win, wound_count,

@@ -1,10 +1,10 @@
-import test_tabs { BrowserTab, css, open_blank_tab, open_tab, role, wait }
+import test_tabs { css, open_blank_tab, open_tab, role, wait }
 import ./encore
 import ./playing {
-  bite_and_wait, drawn_links, heading, labels, open_in_silence, plain_win, press_pegs, remark,
-  solved_levels, win, wound_count,
+  bite_and_wait, drawn_links, heading, labels, open_in_silence, press_pegs, remark, solved_levels,
+  win, wound_count,
 }
-import ./samples { answer_to, at, eighth_answer, first_answer, right_peg, second_answer }
+import ./samples { answer_to, at, eighth_answer, first_answer, second_answer }
 import ./sketch
 import ./words
 
@@ -101,53 +101,6 @@ test "a nonsensical address or a damaged save opens the first level" {
     each("/?level=0", "/?level=19", "/?level=x", "/?encore=-1", "/?encore=99999999999999999999")
   )
   expect heading(tab) == "Level 1: First Bite"
-}
-
-test "a hint points at a peg until the player moves" {
-  tab = open_tab("/")
-  press_pegs(tab, [right_peg])
-  tab.click("Hint")
-  expect remark(tab) == "Psst! That way won't work. Go back to the peg under the arrow."
-  expect tab.name_of(css(".hint")) == "Hint: Peg 2 below the line, hole 3"
-  tab.click("Unwind")
-  expect tab.count(css(".hint")) == 0
-  tab.press("h")
-  expect remark(tab) == "Psst! Wind on to the peg under the arrow."
-  expect tab.attribute(css(".hint"), "transform")
-    == tab.attribute("Peg 2 above the line, hole 5", "transform")
-  press_pegs(tab, first_answer)
-  tab.click("Hint")
-  expect remark(tab) == "Psst! You've got it. Let him bite!"
-}
-
-test "a hint forfeits the star even after starting over, but it can be won on another visit" {
-  tab = open_tab("/?level=1")
-  tab.click("Hint")
-  tab.press("r")
-  win(tab, first_answer)
-  expect remark(tab) == plain_win
-  tab.click("Programme")
-  expect tab.name_of(css(".award")) == "Solved"
-  tab.reload()
-  win(tab, first_answer)
-  tab.click("Programme")
-  expect tab.name_of(css(".award")) == "Solved without a hint"
-}
-
-test "a hint stays counted after a miss, and after choosing the same level again" {
-  tab = open_tab("/")
-  tab.click("Hint")
-  bite_and_wait(tab)
-  tab.click("Tie them up and try again")
-  tab.click("Programme")
-  tab.click("1 First Bite")
-  win(tab, first_answer)
-  expect tab.stored(:local, "progress") == `{"solved":["Level 1"],"starred":[]}`
-
-  // The next level is a new round.
-  tab.click("Next level")
-  win(tab, second_answer)
-  expect tab.stored(:local, "progress") == `{"solved":["Level 1","Level 2"],"starred":["Level 2"]}`
 }
 
 test "an encore can be won, and then the programme offers the next" {

@@ -1,5 +1,5 @@
 import random
-import test_tabs { BrowserTab, css, open_blank_tab, open_tab, role }
+import test_tabs { BrowserTab, css, open_tab, role }
 import ./playing { bite_and_wait, labels, open_in_silence, press_pegs, wind_two_fours }
 import ./programme { Bill }
 import ./samples { at }

@@ -1,4 +1,4 @@
-import test_tabs { BrowserTab, css, open_blank_tab, open_tab, role, wait }
+import test_tabs { BrowserTab, css, open_tab, role, wait }
 import ./layout
 import ./playing {
   award, bite_and_wait, chalk, click_pegs, expect_in_sight, labels, marks, open_on_touch_screen,

@@ -1,5 +1,5 @@
 // What a finger does on the stage. Places here are in the window's pixels.
-import test_tabs { BrowserTab, css, wait }
+import test_tabs { BrowserTab, css }
 import ./grid { Spot }
 import ./layout { Point }
 import ./playing { bite_and_wait, open_on_touch_screen, press_pegs, remark, wound_count }

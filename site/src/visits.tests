@@ -1,7 +1,7 @@
 // Checks two tabs against a plain model of what the page should remember.
 import json
 import random
-import test_tabs { BrowserTab, css, open_blank_tab, open_tab }
+import test_tabs { BrowserTab, css, open_tab }
 import ./grid { Spot }
 import ./playing {
   bite_and_wait, chalk, go_to_level, open_in_silence, press_pegs, remark, wound_count,

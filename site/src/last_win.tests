@@ -1,4 +1,4 @@
-// How I won.
+// How I won, the button that shows the winding of a level's last win.
 import test_tabs { BrowserTab, css, open_blank_tab, open_tab, role, wait }
 import ./grid { Spot }
 import ./playing {
