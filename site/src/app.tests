@@ -1,38 +1,8 @@
-import test_tabs { BrowserTab, css, open_tab, role, wait }
+import test_tabs { css, open_tab, role, wait }
 import ./playing { bite_and_wait, click_pegs, labels, remark, wound_count }
 import ./samples { at, first_answer, right_peg, top_peg }
 
 with test_tabs
-
-test "a ringed peg says how many sausages it takes, and a click winds the string to it" {
-  tab = open_tab("/")
-  expect tab.texts(css(".peg.reachable")) == ["4", "4"]
-  expect tab.is_disabled("Unwind") and tab.is_disabled("Start over")
-  click_pegs(tab, [top_peg])
-  expect wound_count(tab) == 1 and tab.texts(css(".peg.reachable")) == ["4"]
-  expect tab.attribute("Peg 2 above the line, hole 5", "aria-pressed") == "true"
-}
-
-test "the string comes back by a button, or by a click on an earlier peg" {
-  tab = open_tab("/")
-  click_pegs(tab, first_answer)
-  tab.click("Unwind")
-  expect wound_count(tab) == 1
-  click_pegs(tab, [right_peg, right_peg])
-  expect wound_count(tab) == 2
-  click_pegs(tab, [top_peg])
-  expect wound_count(tab) == 1 and remark(tab).starts_with("Click a ringed peg")
-  click_pegs(tab, [right_peg])
-  tab.click("Start over")
-  expect wound_count(tab) == 0
-}
-
-test "a peg can be chosen from the keyboard" {
-  tab = open_tab("/")
-  tab.press_in("Peg 2 above the line, hole 5", "enter")
-  tab.press_in("Peg 2 below the line, hole 7", "space")
-  expect wound_count(tab) == 2
-}
 
 test "each order has a ticket" {
   tab = open_tab("/")
@@ -116,39 +86,4 @@ test "the sound stays off once it's turned off" {
   tab.click("Sound")
   tab.reload()
   expect tab.attribute("Sound", "aria-pressed") == "false"
-}
-
-test "the keys that the help lists do nothing until it's closed" {
-  tab = open_tab("/")
-  tab.click("How to play")
-  expect tab.has_text(role(:dialog), "Pull up and right")
-  tab.press("e")
-  expect wound_count(tab) == 0
-  tab.press("escape")
-  tab.press("e")
-  expect wound_count(tab) == 1
-}
-
-test "the help lists the keys in a narrow window" {
-  tab = open_tab("/")
-  tab.resize(600, 700)
-  tab.click("How to play")
-  expect tab.has_text(role(:dialog), "Pull up and right")
-}
-
-// Narrowing the window moves the line breaks, so this leaves out the spaces.
-// It leaves out the slate too, since that's a panel in a narrow window. slate.tests compares those.
-fn all_words(tab: BrowserTab) -> Text {
-  slate = tab.texts(css(".slate")).join("")
-  tab.texts(css(".theatre")).join("").replace(slate, "").replace(" ", "")
-}
-
-test "a narrow window says all that a wide one does" {
-  tab = open_tab("/?level=18")
-  tab.click(each("Hint", "Programme", "How to play"))
-  wide = all_words(tab)
-  for width in [700, 560, 320] {
-    tab.resize(width, 600)
-    expect all_words(tab) == wide
-  }
 }

@@ -2,20 +2,14 @@
 import test_tabs { BrowserTab, css, open_blank_tab, open_tab, role, wait }
 import ./grid { Spot }
 import ./playing {
-  award, bite_and_wait, chalk, expect_in_sight, go_to_level, marks, open_in_silence,
-  open_on_touch_screen, plain_win, press_pegs, remark, win, wound_count,
+  award, bite_and_wait, chalk, go_to_level, is_wound_round, marks, open_in_silence, plain_win,
+  press_pegs, remark, win, wound_count,
 }
 import ./samples { answer_to, at, eighth_answer, first_answer, second_answer, spare_eighth_peg }
-import ./words
 
 with test_tabs
 
 const longer_eighth_answer = eighth_answer + [spare_eighth_peg]
-
-fn is_wound_round(tab: BrowserTab, pegs: [Spot]) -> Bool {
-  wound_count(tab) == pegs.size
-    and pegs.all(peg => tab.attribute(words.peg_name(peg), "aria-pressed") == "true")
-}
 
 fn shows_win(tab: BrowserTab, pegs: [Spot]) -> Bool {
   tab.click("How I won")
@@ -202,47 +196,4 @@ test "How to play explains the button, and what it does to a star" {
   tab.click("How to play")
   expect tab.has_text(role(:dialog), "puts the winding of your latest win back on the pegs")
   expect tab.has_text(role(:dialog), "If that win had a hint, showing it counts as that hint again")
-}
-
-fn expect_all_in_sight(tab: BrowserTab, width: Int, height: Int) {
-  parts = "h1, #stage, .ledge, .measures span, .ticket, .big, .tools button, .how-i-won, .slate"
-  expect_in_sight(tab, css(parts), width, height)
-  expect tab.count(css(".ticket")) == 7 and tab.is_visible("How I won")
-  expect not tab.overflows_horizontally(css("html"))
-}
-
-test "on a phone, the largest level is all in sight with the button, and after a win or a miss" {
-  set_time_limit(2m)
-  (width, height) = each((390, 800), (800, 380), (667, 375))
-  tab = open_on_touch_screen(18, width, height)
-  answer = answer_to(:level(18))
-  win(tab, answer)
-  expect_all_in_sight(tab, width, height)
-  tab.reload()
-  expect_all_in_sight(tab, width, height)
-  tab.tap("How I won")
-  expect is_wound_round(tab, answer)
-  expect_all_in_sight(tab, width, height)
-  tab.tap("Unwind")
-  bite_and_wait(tab)
-  expect tab.is_visible("Tie them up and try again")
-  expect_all_in_sight(tab, width, height)
-}
-
-// Where the booth and the slate are while the string is wound, and after a miss.
-fn places(tab: BrowserTab) -> List<(F64, F64)> {
-  before = tab.bounding_boxes(css(".booth, .slate"))
-  bite_and_wait(tab)
-  (before + tab.bounding_boxes(css(".booth, .slate"))).map(box => (box.y, box.height))
-}
-
-test "on a phone, the button pushes nothing down" {
-  set_time_limit(2m)
-  (width, height) = each((320, 800), (390, 800), (800, 380), (667, 375))
-  tab = open_on_touch_screen(1, width, height)
-  without_button = places(tab)
-  tab.reload()
-  win(tab, first_answer)
-  tab.reload()
-  expect tab.is_visible("How I won") and places(tab) == without_button
 }

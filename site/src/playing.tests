@@ -47,6 +47,11 @@ pub fn warns_of_unsaved_win(tab: BrowserTab) -> Bool {
 // How many pegs the string goes round, not counting the hook.
 pub fn wound_count(tab: BrowserTab) -> Int { tab.count(css(".peg.wound")) - 1 }
 
+pub fn is_wound_round(tab: BrowserTab, pegs: [Spot]) -> Bool {
+  wound_count(tab) == pegs.size
+    and pegs.all(peg => tab.attribute(words.peg_name(peg), "aria-pressed") == "true")
+}
+
 pub fn bite_and_wait(tab: BrowserTab) {
   tab.click("Bite!")
   wait(2s)

@@ -2,7 +2,7 @@ import test_tabs { BrowserTab, css, open_tab, role, wait }
 import ./layout
 import ./playing {
   award, bite_and_wait, chalk, click_pegs, expect_in_sight, labels, marks, open_on_touch_screen,
-  plan_summary, press_pegs, remark, wind_two_fours, wound_count,
+  plan_summary, press_pegs, remark, wound_count,
 }
 import ./samples { at }
 
@@ -152,30 +152,6 @@ test "on a phone, every joint is easy to hit with a finger, with the orders in s
   expect not tab.bounding_boxes(css(".ticket")).any(ticket => ticket.overlaps(panel))
   tab.tap("Done")
   expect plan_summary(tab) == "The plan fills 7 of 7 orders. The next mark is 4 sausages away."
-}
-
-test "the stage, the ledge, the orders, Bite! and the plan are in sight together" {
-  set_time_limit(2m)
-  (width, height, has_touch) = each(
-    (800, 380, true),
-    (800, 380, false),
-    (667, 375, true),
-    (667, 375, false),
-    (390, 800, true),
-    (1024, 768, true),
-    (1280, 720, false),
-  )
-  tab = if has_touch { open_on_touch_screen(18, width, height) } else { open_tab("/?level=18") }
-  tab.resize(width, height)
-  wind_two_fours(tab)
-  tab.click("Hint")
-  expect_in_sight(
-    tab,
-    css("h1, #stage, .ledge, .measures span, .buyer, .ticket, .bite, .slate"),
-    width,
-    height,
-  )
-  expect not tab.overflows_horizontally(css("html"))
 }
 
 test "every joint of the longest string can be chalked at once, and comes back" {

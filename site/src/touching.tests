@@ -1,5 +1,5 @@
-// What a finger does on the stage. Places here are in the window's pixels.
-import test_tabs { BrowserTab, css }
+// What a finger does on the stage. A Point here is in the window's pixels.
+import test_tabs { BrowserTab, css, open_tab, wait }
 import ./grid { Spot }
 import ./layout { Point }
 import ./playing { bite_and_wait, open_on_touch_screen, press_pegs, remark, wound_count }
@@ -117,4 +117,59 @@ test "a tap on the crocodile makes him bite, but no other touch does" {
   expect tab.is_disabled("Bite!") == (stroke is :tap | :slip) and wound_count(tab) == 12
   if tab.is_enabled("Bite!") { tab.click(css(".napkin")) }
   expect tab.is_disabled("Bite!")
+}
+
+test "a finger that lands beside a ringed peg winds to it, and can drag on from there" {
+  tab = open_tab("/")
+  tab.finger_down(css("#stage"), 470.0, 148.0)
+  expect wound_count(tab) == 1
+  tab.finger_move(css("#stage"), 598.0, 452.0)
+  tab.finger_up()
+  expect tab.texts(css(".measures span")) == ["2", "4", "2"]
+}
+
+test "a second finger is ignored, and a touch that's interrupted keeps what it wound" {
+  tab = open_tab("/")
+  stage = css("#stage")
+  tab.finger_down(stage, 246.0, 452.0)
+  tab.finger_down(stage, 598.0, 452.0, finger: 2)
+  tab.finger_up(finger: 2)
+  expect wound_count(tab) == 0
+  tab.finger_move(stage, 422.0, 148.0)
+  expect wound_count(tab) == 1 and tab.count(css(".tug")) == 1
+  tab.cancel_touch()
+  expect wound_count(tab) == 1 and tab.count(css(".tug")) == 0
+  tab.tap("Peg 2 below the line, hole 7")
+  expect wound_count(tab) == 2
+}
+
+test "on a small phone that's held sideways, a swipe can leave the stage" {
+  tab = open_on_touch_screen(18, 640, 360)
+  tab.scroll_by(css("hgroup"), 0.0, 310.0)
+  wait(1s)
+  before = tab.bounding_box(css("#stage"))
+  booth = tab.bounding_box(css(".booth"))
+
+  // The finger lands well inside the window's left edge.
+  tab.finger_down(css(".booth"), 40.0, 200.0 - booth.y)
+  tab.finger_move(css(".booth"), 40.0, 50.0 - booth.y)
+  tab.finger_up()
+  expect tab.bounding_box(css("#stage")).y < before.y
+}
+
+// A finger on the stage winds and never scrolls, so the window must always show something else.
+test "on any touch screen, the whole stage fits, and leaves room for a finger to scroll" {
+  set_time_limit(2m)
+  tab = open_on_touch_screen(18, 1280, 800)
+  for width in [320, 480, 568, 640, 660, 700, 701, 844, 932, 1180] {
+    for height in [260, 320, 375, 430, 568, 820] {
+      tab.resize(width, height)
+      stage = tab.bounding_box(css("#stage"))
+      expect stage.width <= F64(width) and stage.height + 44.0 <= F64(height)
+
+      // The pointer's place on the board is worked out from the stage's width alone.
+      expect (stage.width / stage.height - layout.width / layout.height).abs() < 0.01
+      expect not tab.overflows_horizontally(css("html"))
+    }
+  }
 }
