@@ -3,14 +3,11 @@ import json
 import random
 import test_tabs { BrowserTab, css, open_blank_tab, open_tab }
 import ./playing {
-  Award, award, bite_and_wait, chalk, go_to_level, marks, open_in_silence, plain_win, press_pegs,
-  remark, solved_levels, warns_of_unsaved_win, win, wound_count,
+  Award, award, bite_and_wait, chalk, go_to_level, is_wound_round, marks, open_in_silence,
+  plain_win, press_pegs, remark, solved_levels, store_wins, warns_of_unsaved_win, win, wound_count,
 }
-import ./programme
 import ./progress { Progress }
-import ./samples {
-  answer_to, at, eighth_answer, first_answer, second_answer, spare_eighth_peg, winning_draft,
-}
+import ./samples { answer_to, at, eighth_answer, first_answer, second_answer, spare_eighth_peg }
 
 with test_tabs
 
@@ -365,18 +362,8 @@ test "a winding gives up its room to a win before a hint does" {
   expect remark(tab) == plain_win
 }
 
-// These wins are stored by hand, since a real one adds a note that `leave_room` can't count.
-fn store_wins(tab: BrowserTab, numbers: [programme.LevelNumber]) {
-  bills = numbers.map(number => programme.Bill.level(number))
-  tab.store(:local, "progress", json.encode(Progress {
-    solved: Set.of(bills.map(it => it.label())),
-  }))
-
-  for bill in bills {
-    tab.store(:local, "unfinished/answer/{bill.label()}", json.encode(winning_draft(bill, true)))
-  }
-}
-
+// From here on, earlier wins are stored by hand, since a real one adds a note that `leave_room`
+// can't count.
 test "another level's remembered winding gives up its room to a win, but only if nothing else can" {
   set_time_limit(2m)
   tab = open_tab("/?level=3")
@@ -401,4 +388,32 @@ test "a level's own remembered winding gives up its room to a new win before ano
   win(tab, first_answer)
   tab.visit("/?level=2")
   expect award(tab, 1) == :star and tab.is_enabled("How I won")
+}
+
+test "a level's own remembered winding gives up its room to a new win before a winding or a hint" {
+  tab = open_tab("/?level=2")
+  store_wins(tab, [1])
+  tab.click("Hint")
+  press_pegs(tab, second_answer[..2])
+  go_to_level(tab, 1)
+  leave_room(tab, 0)
+  win(tab, first_answer)
+  expect not tab.has_text(css("body"), "couldn't be saved")
+  tab.reload()
+  expect award(tab, 1) == :star and not tab.is_visible("How I won")
+  go_to_level(tab, 2)
+  expect is_wound_round(tab, second_answer[..2])
+  win(tab, second_answer[2..])
+  expect remark(tab) == plain_win
+}
+
+test "a key that this version doesn't know gives up its room before another level's last win" {
+  tab = open_tab("/?level=1")
+  store_wins(tab, [2])
+  tab.store(:local, "unfinished/sausages", "x".repeat(40))
+  leave_room(tab, 0)
+  win(tab, first_answer)
+  tab.visit("/?level=2")
+  expect award(tab, 1) == :star and tab.is_enabled("How I won")
+  expect tab.stored(:local, "unfinished/sausages") is none
 }

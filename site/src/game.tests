@@ -2,7 +2,7 @@ import test_tabs { css, open_blank_tab, open_tab, role, wait }
 import ./encore
 import ./playing {
   bite_and_wait, drawn_links, heading, labels, open_in_silence, press_pegs, remark, solved_levels,
-  win, wound_count,
+  store_wins, win, wound_count,
 }
 import ./samples { answer_to, at, eighth_answer, first_answer, second_answer }
 import ./sketch
@@ -101,6 +101,16 @@ test "a nonsensical address or a damaged save opens the first level" {
     each("/?level=0", "/?level=19", "/?level=x", "/?encore=-1", "/?encore=99999999999999999999")
   )
   expect heading(tab) == "Level 1: First Bite"
+}
+
+test "an address with a level ignores its encore, even if there's no such level" {
+  tab = open_tab("/?level=3&encore=5")
+  expect heading(tab) == "Level 3: The Long Way Round"
+  tab.visit("/?level=19&encore=5")
+  expect heading(tab) == "Level 1: First Bite"
+  store_wins(tab, [1, 2])
+  tab.reload()
+  expect heading(tab) == "Level 3: The Long Way Round"
 }
 
 test "an encore can be won, and then the programme offers the next" {

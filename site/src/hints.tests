@@ -1,7 +1,7 @@
 // Hints, and the stars that they cost.
 import test_tabs { css, open_tab, role }
 import ./playing {
-  award, bite_and_wait, go_to_level, plain_win, press_pegs, remark, win, wound_count,
+  award, bite_and_wait, chalk, go_to_level, plain_win, press_pegs, remark, win, wound_count,
 }
 import ./samples { first_answer, right_peg, second_answer }
 
@@ -102,4 +102,13 @@ test "How to play says how a star is lost and won again" {
   tab.click("How to play")
   expect tab.has_text(role(:dialog), "A hint loses you that star until you've won the level")
   expect tab.has_text(role(:dialog), "come back to the level and solve it with no hint")
+}
+
+test "chalking and wiping leave a hint's arrow, and what the butcher says" {
+  tab = open_tab("/?level=1")
+  tab.click("Hint")
+  chalk(tab, [2])
+  tab.click("Wipe chalk")
+  expect tab.name_of(css(".hint")) == "Hint: Peg 2 above the line, hole 5"
+  expect remark(tab) == "Psst! Wind on to the peg under the arrow."
 }

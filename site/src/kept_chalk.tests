@@ -1,8 +1,8 @@
 // The chalk that each level keeps between visits, and what a win does to it.
-import test_tabs { open_tab }
+import test_tabs { open_blank_tab, open_tab, wait }
 import ./playing {
-  award, chalk, go_to_level, marks, open_in_silence, plain_win, press_pegs, remark, win,
-  wound_count,
+  award, chalk, go_to_level, is_wound_round, marks, open_in_silence, plain_win, press_pegs, remark,
+  store_wins, win, wound_count,
 }
 import ./samples { at, first_answer, top_peg }
 
@@ -107,4 +107,32 @@ test "an encore keeps its chalk apart from the level of its number" {
   expect marks(tab).is_empty()
   tab.visit("/?encore=1")
   expect marks(tab) == ["Joint 4, ahead"]
+}
+
+test "a note that an earlier win left is no chalk, and showing that win brings none back" {
+  tab = open_blank_tab()
+  store_wins(tab, [1])
+
+  // Players' browsers hold this text.
+  (key, note) = ("unfinished/chalk/Level 1", "cleared at 2027-01-09T09:00:00Z")
+  tab.store(:local, key, note)
+  tab.visit("/?level=1")
+  expect wound_count(tab) == 0 and marks(tab).is_empty()
+  tab.click("How I won")
+  expect is_wound_round(tab, first_answer) and marks(tab).is_empty()
+  tab.press("b")
+  wait(2s)
+  expect remark(tab) == plain_win and tab.stored(:local, key) == note
+}
+
+test "only the visit that won can bring its chalk back" {
+  tab = open_tab("/?level=1")
+  chalk(tab, [2])
+  win(tab, first_answer)
+  note = tab.stored(:local, "unfinished/chalk/Level 1") else panic("the win cleared a mark")
+  expect note.starts_with("cleared at ")
+  go_to_level(tab, 2)
+  tab.back()
+  press_pegs(tab, [top_peg])
+  expect marks(tab).is_empty() and tab.stored(:local, "unfinished/chalk/Level 1") == note
 }

@@ -1,6 +1,8 @@
 // What the mouse does on the stage.
 import test_tabs { css, open_tab }
-import ./playing { click_pegs, drawn_links, point_at, press_pegs, remark, wound_count }
+import ./playing {
+  click_pegs, drawn_links, is_wound_round, point_at, press_pegs, remark, wound_count,
+}
 import ./samples { at, first_answer, first_hook, right_peg, top_peg }
 
 with test_tabs
@@ -82,4 +84,26 @@ test "a press on a stage that's partly out of the window doesn't scroll it" {
   tab.pointer_down()
   tab.pointer_up()
   expect wound_count(tab) == 1 and tab.bounding_box(css("#stage")) == before
+}
+
+test "a right click winds nothing, and a drag from the bare board winds the peg that it reaches" {
+  tab = open_tab("/?level=1")
+  tab.resize(1280, 800)
+  tab.right_click("Peg 2 above the line, hole 5")
+  expect wound_count(tab) == 0
+  tab.point_at(css("#stage"), 158.0, 148.0)
+  tab.pointer_down()
+  tab.point_at(css("#stage"), 422.0, 148.0)
+  tab.pointer_up()
+  expect is_wound_round(tab, [top_peg])
+}
+
+test "a click has to be close to its peg" {
+  tab = open_tab("/?level=1")
+  tab.resize(1280, 800)
+  (x, wound) = each((452.0, 1), (477.0, 0))
+  tab.point_at(css("#stage"), x, 148.0)
+  tab.pointer_down()
+  tab.pointer_up()
+  expect is_wound_round(tab, first_answer[..wound])
 }

@@ -1,8 +1,12 @@
 // Steps and questions that the page tests share.
+import json
 import test_tabs { BrowserTab, css, open_blank_tab, wait }
 import ./board { Flavor }
 import ./grid { Spot }
 import ./layout
+import ./programme { Bill, LevelNumber }
+import ./progress { Progress }
+import ./samples { winning_draft }
 import ./words
 
 // Sound would move a long test to a real browser. It stays off in any tab that's opened later.
@@ -119,6 +123,18 @@ pub fn solved_levels(tab: BrowserTab) -> List<Text> {
   solved = tab.texts(css(".entry:has(.award)"))
   tab.click("Close")
   solved
+}
+
+// Stores these levels as won with no star, and a hinted last win for each.
+pub fn store_wins(tab: BrowserTab, numbers: [LevelNumber]) {
+  bills = numbers.map(number => Bill.level(number))
+  tab.store(:local, "progress", json.encode(Progress {
+    solved: Set.of(bills.map(it => it.label())),
+  }))
+
+  for bill in bills {
+    tab.store(:local, "unfinished/answer/{bill.label()}", json.encode(winning_draft(bill, true)))
+  }
 }
 
 // On level 18, these make two fours, and leave a piece of 19.

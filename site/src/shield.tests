@@ -191,3 +191,13 @@ test "a second press does nothing however long it's held, and then the shield go
   wait(550ms)
   expect tab.count(css(".shield")) == 0
 }
+
+test "a key works at once after a click in the programme" {
+  tab = open_tab("/?level=2")
+  tab.click("Programme")
+  tab.click("1 First Bite")
+  wait(100ms)
+  expect tab.count(css(".shield")) == 1
+  tab.press("e")
+  expect wound_count(tab) == 1
+}

@@ -2,9 +2,11 @@
 import test_tabs { BrowserTab, css, open_tab, wait }
 import ./grid { Spot }
 import ./layout { Point }
-import ./playing { bite_and_wait, open_on_touch_screen, press_pegs, remark, wound_count }
+import ./playing {
+  bite_and_wait, is_wound_round, open_on_touch_screen, press_pegs, remark, wound_count,
+}
 import ./programme
-import ./samples { at, first_hook, right_peg, top_peg }
+import ./samples { at, first_answer, first_hook, right_peg, top_peg }
 import ./words
 
 with test_tabs
@@ -172,4 +174,20 @@ test "on any touch screen, the whole stage fits, and leaves room for a finger to
       expect not tab.overflows_horizontally(css("html"))
     }
   }
+}
+
+test "a finger's stroke from the bare board doesn't wind the peg that it reaches" {
+  tab = open_on_touch_screen(1, 1280, 800)
+  tab.finger_down(css("#stage"), 158.0, 148.0)
+  tab.finger_move(css("#stage"), 422.0, 148.0)
+  tab.finger_up()
+  expect wound_count(tab) == 0
+}
+
+test "a tap may be further from its peg than a click, but not by much" {
+  tab = open_on_touch_screen(1, 1280, 800)
+  (x, wound) = each((477.0, 1), (492.0, 0))
+  tab.finger_down(css("#stage"), x, 148.0)
+  tab.finger_up()
+  expect is_wound_round(tab, first_answer[..wound])
 }

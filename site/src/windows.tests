@@ -108,3 +108,23 @@ test "the help lists the keys in a narrow window" {
   tab.click("How to play")
   expect tab.has_text(role(:dialog), "Pull up and right")
 }
+
+test "the slate is behind the Chalk button in a window that's at most 700 wide or 600 high" {
+  tab = open_tab("/?level=18")
+  (width, height, is_on_page) =
+    each((701, 800, true), (1280, 601, true), (700, 800, false), (1280, 600, false))
+  tab.resize(width, height)
+  expect tab.is_visible("Joint 1") == is_on_page
+    and tab.is_visible(css(".opener")) == not is_on_page
+  if not is_on_page { tab.click("Chalk") }
+  expect tab.is_visible("Joint 1")
+}
+
+test "in a low window, the orders are beside the booth from 660 wide, and otherwise above it" {
+  tab = open_tab("/?level=18")
+  (width, is_beside) = each((660, true), (659, false))
+  tab.resize(width, 400)
+  (booth, orders) = (tab.bounding_box(css(".booth")), tab.bounding_box(css(".tickets")))
+  expect (orders.x >= booth.x + booth.width) == is_beside
+  expect (orders.y + orders.height <= booth.y) == not is_beside
+}
