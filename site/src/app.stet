@@ -9,6 +9,7 @@ import ./memory
 import ./playbill { Playbill }
 import ./round { Round }
 import ./sausage { DarkPaints }
+import ./shelf
 import ./shield { Shield }
 import ./show { Show }
 import ./solver
@@ -26,7 +27,7 @@ claim never uses Round.new except [game.opening_round, game.follow_address]
 claim never uses Round.ask_for_hint except [game.give_hint]
 claim never uses Round.new except [game.begin_visit]
 claim never uses memory.forget except [game.save_win]
-claim never uses memory.lend_room except [game.save_win]
+claim never uses shelf.lend_room except [game.save_win]
 
 // No move costs a star but Hint or showing a hinted win, though a bite counts another tab's hint.
 claim never uses Round.count_hint except [game.take_bite]
@@ -34,7 +35,17 @@ claim never uses Round.count_hint except [game.take_bite]
 // A win is only saved at a bite, which save_win requires to be exact.
 claim never uses game.save_win except [game.take_bite]
 claim never uses memory.keep_answer except [game.save_win]
-claim never uses Storage.set except [game.save_win, memory.write, sounds.toggle]
+
+// Nothing else writes to storage.
+claim never uses shelf.store except [
+  memory.keep_hint,
+  memory.keep_move,
+  memory.keep_chalk,
+  game.save_win,
+  memory.note_clearing,
+]
+
+claim never uses Storage.set except [game.save_win, shelf.write, sounds.toggle]
 
 view Page() {
   var listener = shortcuts.Listener()

@@ -6,6 +6,7 @@ import ./memory
 import ./programme { Bill }
 import ./progress { Progress, read_whole, save_key }
 import ./round { Round, is_won }
+import ./shelf
 import ./sounds
 
 live saved = storage.slot(save_key, Progress {})
@@ -124,7 +125,7 @@ fn save_win(won: Round) {
   proved require is_won(won)
 
   memory.forget(won.bill)
-  if not try_to_save(won) { memory.lend_room(won.bill, () => try_to_save(won)) }
+  if not try_to_save(won) { shelf.lend_room(won.bill, () => try_to_save(won)) }
 
   // This comes last, so that it can't take the win's room.
   memory.keep_answer(won)
