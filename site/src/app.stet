@@ -34,17 +34,10 @@ claim never uses Round.count_hint except [game.take_bite]
 
 // A win is only saved at a bite, which save_win requires to be exact.
 claim never uses game.save_win except [game.take_bite]
-claim never uses memory.keep_answer except [game.save_win]
+claim never uses memory.keep_win except [game.save_win]
 
 // Nothing else writes to storage.
-claim never uses shelf.store except [
-  memory.keep_hint,
-  memory.keep_move,
-  memory.keep_chalk,
-  game.save_win,
-  memory.note_clearing,
-]
-
+claim never uses shelf.store except [memory.keep_hint, memory.keep_changes, game.save_win]
 claim never uses Storage.set except [game.save_win, shelf.write, sounds.toggle]
 
 view Page() {

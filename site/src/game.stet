@@ -2,6 +2,7 @@
 import router
 import storage
 import ./controls { Control }
+import ./kept_chalk
 import ./memory
 import ./programme { Bill }
 import ./progress { Progress, read_whole, save_key }
@@ -25,10 +26,6 @@ pub var round = opening_round()
 pub live forecast = @round.forecast()
 pub live tally = @round.tally()
 
-// What a win left in place of this tab's chalk, until the player next changes the string or the
-// chalk.
-var clearing_note: Text? = none
-
 fn opening_round() -> Round { begin_visit(@wanted_bill) }
 
 fn begin_visit(bill: Bill) -> Round {
@@ -40,7 +37,7 @@ fn begin_visit(bill: Bill) -> Round {
     bill,
     memory.is_hinted(bill),
     memory.kept_draft(bill),
-    chalk: memory.kept_chalk(bill),
+    chalk: kept_chalk.recall(bill),
     won: won,
   )
 }
@@ -54,7 +51,6 @@ task follow_address {
   if @round.bill == @wanted_bill { return }
   take_bite.stop()
   @round = begin_visit(@wanted_bill)
-  @clearing_note = none
 }
 
 // An encore is shared by its link, so one that the game picks up by itself needs its address.
@@ -63,8 +59,13 @@ task name_opening_encore {
 }
 
 pub fn run(control: Control) {
-  joints_before = @round.wound.joints
-  chalk_before = @round.chalk
+  before = @round
+  carry_out(control)
+  memory.keep_changes(before, @round)
+  if @round.has_moved_since(before) { sounds.pluck(@round.wound.laid_count()) }
+}
+
+fn carry_out(control: Control) {
   match control {
     :choose(peg) => @round.choose(peg)
     :drag_over(peg) => @round.drag_over(peg)
@@ -78,17 +79,6 @@ pub fn run(control: Control) {
     :toggle_mark(joint) => @round.toggle_mark(joint)
     :wipe_chalk => @round.wipe_chalk()
   }
-
-  if @round.chalk != chalk_before {
-    memory.keep_chalk(@round)
-    @clearing_note = none
-  }
-
-  if @round.wound.joints == joints_before { return }
-  memory.keep_move(@round)
-  if @clearing_note is some(note) { memory.restore_chalk(@round, note) }
-  @clearing_note = none
-  sounds.pluck(@round.wound.laid_count())
 }
 
 fn give_hint() {
@@ -108,7 +98,6 @@ action take_bite() {
     // Another tab may have had a hint since the round began.
     if memory.is_hinted(@round.bill) { @round.count_hint() }
     save_win(@round)
-    @clearing_note = memory.note_clearing(@round)
   }
 
   @round.next_phase()
@@ -128,7 +117,7 @@ fn save_win(won: Round) {
   if not try_to_save(won) { shelf.lend_room(won.bill, () => try_to_save(won)) }
 
   // This comes last, so that it can't take the win's room.
-  memory.keep_answer(won)
+  memory.keep_win(won)
 }
 
 // Returns false if the win wasn't saved.

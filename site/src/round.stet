@@ -223,6 +223,8 @@ pub fn Round.pull(edit self, heading: Heading) {
   }
 }
 
+pub fn Round.has_moved_since(self, earlier: Round) -> Bool { @wound.joints != earlier.wound.joints }
+
 pub fn Round.can_unwind(self) -> Bool { @phase == :winding and @wound.laid_count() > 0 }
 
 pub fn Round.step_back(edit self) {
