@@ -9,6 +9,7 @@ pub view Crocodile(phase: Phase, on.press: PointerEvent, on.poke) {
     class="crocodile {phase.name}"
     transform="translate(862 {layout.bite_line})"
     role="presentation"
+    // Otherwise the stage would capture the pointer, and get his click.
     on.pointerdown={
       event.stop_propagation()
       on.press(event)

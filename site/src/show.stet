@@ -18,12 +18,7 @@ pub view Show() {
     <Tickets tally={game.forecast} is_counted={game.tally is not none}/>
     <div class="booth">
       <div class="awning"></div>
-      <Stage
-        round={game.round}
-        on.choose={game.run(:choose(value))}
-        on.drag_over={game.run(:drag_over(value))}
-        on.bite={game.run(:bite)}
-      />
+      <Stage round={game.round} on.control={game.run(value)}/>
       <Ledge wound={game.round.wound} forecast={game.forecast}/>
     </div>
     <div class="prompt-corner">
