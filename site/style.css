@@ -1,4 +1,5 @@
 @import "stet/look";
+@import "./windows.css";
 
 @palette { color: #c8281e; gray: warm }
 
@@ -31,7 +32,7 @@ body { background: var(--night); }
   align-items: center;
   justify-content: space-between;
   gap: 0.5rem;
-  max-width: calc(max(46rem, (100dvh - 14rem) * 940 / 600) + 24.75rem);
+  max-width: calc(var(--wide-booth-width) + 24.75rem);
   margin: 0 auto;
   padding: 0.75rem 1.5rem;
 }
@@ -79,21 +80,15 @@ dialog.poster {
 .poster h3 { margin: 0 0 0.2rem; color: var(--red); font: 700 1.1rem var(--font-heading); }
 .poster :is(button, a):focus-visible { outline-color: var(--blue); }
 
-@media (max-width: 700px), (orientation: portrait) {
+@variant stacked {
   .marquee button { padding-inline: 0.6rem; }
   .marquee button span { position: absolute; clip-path: inset(50%); }
   .marquee { max-width: 53rem; padding: 0.25rem 0.5rem; }
 }
 
-@media (min-width: 660px) and (max-height: 600px) and (orientation: landscape) {
-  :root { --side-width: 21.5rem; }
+@variant sideways {
   .marquee { max-width: none; padding: 0.15rem 0.5rem; }
   .marquee h1 { font-size: 1.3rem; }
-}
-
-/* A small phone that's held sideways has less room beside the booth. */
-@media (min-width: 660px) and (max-width: 700px) and (max-height: 600px) {
-  :root { --side-width: 19rem; }
 }
 
 @media (prefers-reduced-motion: reduce) {

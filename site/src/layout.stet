@@ -5,6 +5,7 @@ import ./grid { Spot }
 import ./orders { Order }
 import ./winding { Winding }
 
+// windows.css has these two as --stage-ratio.
 pub const width = 940.0
 pub const height = 600.0
 pub const link_length = 88.0

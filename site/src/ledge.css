@@ -33,13 +33,13 @@
 /* This keeps its height while it's empty, so that nothing jumps as the string is wound. */
 .taker { container-type: inline-size; display: flex; justify-content: center; height: var(--face-size); }
 
-@media (max-width: 700px), (max-height: 600px), (orientation: portrait) {
+@variant compact {
   .ledge { --face-size: 22px; margin: 0 -6px; padding: 0.6rem 0.5rem 0.1rem; border-width: 3px 0; }
   .links svg { height: 16px; }
   .coiled { font-size: 0.75rem; }
 }
 
-@media (max-width: 560px), (min-width: 660px) and (max-width: 940px) and (max-height: 600px) {
+@variant short-ledge {
   .long .links svg { rotate: -52deg; scale: 1.6 0.7; }
   .long .links svg:nth-child(even) { rotate: 52deg; }
 }

@@ -8,6 +8,6 @@
 
 .string-marks { filter: drop-shadow(0 1px 2px rgb(51 32 26 / 0.7)); pointer-events: none; }
 
-@media (max-width: 560px), (min-width: 660px) and (max-width: 700px) and (max-height: 600px) {
+@variant small-stage {
   .string-mark .mark { scale: 1.35; }
 }

@@ -35,6 +35,6 @@ text { fill: #fff; font: 700 20px var(--font-sans); text-anchor: middle; }
   50% { transform: scale(calc(var(--size) * 0.88)); }
 }
 
-@media (max-width: 560px), (min-width: 660px) and (max-width: 700px) and (max-height: 600px) {
+@variant small-stage {
   .peg { --size: 1.35; }
 }

@@ -6,7 +6,7 @@ import ./words
 
 // The stage handles the pointer. on.choose is for the keyboard and for screen readers.
 pub view Pegs(wound: Winding, can_wind: Bool, on.choose: Spot) {
-  <g class="pegs">
+  <g>
     for i, peg in wound.board.pegs key i {
       cost = wound.wound_to(peg).map(longer => longer.laid_count() - wound.laid_count())
       <Peg

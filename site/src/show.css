@@ -7,7 +7,7 @@
     "booth orders" auto
     "booth corner" 1fr
     "slate corner" auto
-    / minmax(0, max(46rem, (100dvh - 14rem) * 940 / 600)) 20rem;
+    / minmax(0, var(--wide-booth-width)) 20rem;
   justify-content: center;
   gap: 0.6rem 1.75rem;
   padding: 0 1.5rem 0.5rem;
@@ -98,7 +98,7 @@ hgroup h2 { margin: 0; color: var(--cream); font: 700 1.6rem/1.15 var(--font-hea
   .show { --stage-height: max(17rem, 100dvh - 26rem); }
 }
 
-@media (max-width: 700px), (orientation: portrait) {
+@variant stacked {
   .show {
     --stage-height: 100rem;
     grid-template: "heading" "orders" "booth" "corner" "slate" / minmax(0, 52rem);
@@ -115,8 +115,7 @@ hgroup h2 { margin: 0; color: var(--cream); font: 700 1.6rem/1.15 var(--font-hea
   .remark { min-height: 2lh; font-size: 1rem; }
 }
 
-/* A phone that's held sideways has the booth on the left, and everything else beside it. */
-@media (min-width: 660px) and (max-height: 600px) and (orientation: landscape) {
+@variant sideways {
   .show {
     --stage-height: max(14rem, 100dvh - 9.25rem);
     grid-template:
@@ -144,7 +143,7 @@ hgroup h2 { margin: 0; color: var(--cream); font: 700 1.6rem/1.15 var(--font-hea
   .tools button { gap: 0.25rem; min-height: 2.5rem; padding-inline: 0.35rem; font-size: 0.8rem; }
 }
 
-@media (min-width: 660px) and (max-width: 700px) and (max-height: 600px) {
+@variant small-sideways {
   hgroup h2 { font-size: 1rem; }
   .tools:has(.how-i-won) button { padding-inline: 0.25rem; font-size: 0.75rem; }
 }

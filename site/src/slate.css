@@ -84,7 +84,7 @@ header, footer { display: flex; align-items: center; gap: 0.5rem; margin: 0; pad
 .panel footer { justify-content: space-between; }
 .panel footer button { min-width: 6rem; min-height: 44px; }
 
-@media (max-width: 700px), (max-height: 600px) {
+@variant slate-in-panel {
   .on-page { padding: 0; border-width: 2px; }
   .on-page header { padding-right: 0; }
   .on-page :is(.joints, .wipe) { display: none; }
@@ -92,13 +92,13 @@ header, footer { display: flex; align-items: center; gap: 0.5rem; margin: 0; pad
   .summary span { display: block; }
 }
 
-@media (min-width: 660px) and (max-height: 600px) and (orientation: landscape) {
+@variant sideways {
   .panel { width: calc(100vw - var(--side-width) - 1rem); }
   .panel .cell { height: 62px; }
 }
 
 /* This leaves room for seven joints in a row, and for the longest string's four rows. */
-@media (min-width: 660px) and (max-width: 700px) and (max-height: 600px) {
+@variant small-sideways {
   .panel { padding-block: 0.1rem; }
   .panel .summary { font-size: 0.8rem; }
   .panel .joints { row-gap: 0; margin-block: 0; padding: 0 1.45rem 0 0.15rem; }

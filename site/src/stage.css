@@ -1,7 +1,7 @@
 svg {
   display: block;
   width: 100%;
-  max-width: calc(var(--stage-height) * 940 / 600);
+  max-width: calc(var(--stage-height) * var(--stage-ratio));
   margin-inline: auto;
   background: radial-gradient(circle at 88% 45%, #2f6f86, #173a52 38%, #10283c);
   outline: none;
@@ -12,7 +12,7 @@ svg {
 
 /* A finger on the stage can't scroll, so the stage mustn't fill the window. This leaves room for the ledge. */
 @media (any-pointer: coarse) {
-  svg { max-width: calc(min(var(--stage-height), 100svh - 5rem) * 940 / 600); }
+  svg { max-width: calc(min(var(--stage-height), 100svh - 5rem) * var(--stage-ratio)); }
 }
 
 .preview { opacity: 0.45; }

@@ -42,7 +42,7 @@
   from { scale: 2.5; opacity: 0; }
 }
 
-@media (max-width: 700px), (max-height: 600px), (orientation: portrait) {
+@variant compact {
   .tickets { grid-template-columns: 1fr 1fr; }
   .ticket { gap: 0.25rem; min-height: 2.25rem; padding: 0 0.3rem 0 0.15rem; }
   .portrait { width: 2.2rem; }
@@ -52,11 +52,11 @@
   .wish { display: flex; align-items: center; gap: 0.3rem; font-size: 0.8rem; }
 }
 
-@media (min-width: 660px) and (max-height: 600px) and (orientation: landscape) {
+@variant sideways {
   .tickets { gap: 0.2rem 0.35rem; }
 }
 
-@media (min-width: 660px) and (max-width: 700px) and (max-height: 600px) {
+@variant small-sideways {
   .ticket { gap: 0.15rem; }
   .portrait { width: 1.8rem; }
   .sample { width: 1.35rem; }
