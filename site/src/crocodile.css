@@ -10,7 +10,7 @@
 .check { fill: none; stroke: var(--red); stroke-width: 6; opacity: 0.6; }
 .fork { fill: none; stroke: #dfe7ee; stroke-width: 6; }
 
-/* These times fit inside the pauses that show.stet makes between the phases. */
+/* These times fit inside the pauses that game.stet makes between the phases. */
 .jaw { --way: -0.8; rotate: calc(var(--way) * var(--gape)); transition: rotate 0.45s ease-out; }
 .jaw.upper { --way: 1; }
 .snout { transition: translate 0.45s ease-in-out; }

@@ -30,13 +30,13 @@ const patter = "They're calling for more! There's just one way to cut this one."
 pub fn invent(number: Int) -> Level {
   var rng = random.new(number)
   loop {
-    level = draft(edit rng) else continue
+    level = attempt(edit rng) else continue
     if solver.solutions(level, level.start(), 2).size == 1 { return level }
   }
 }
 
-// Most drafts come to nothing, because the string gets stuck or comes out too short.
-fn draft(edit rng: Rng) -> Level? {
+// Most attempts come to nothing, because the string gets stuck or comes out too short.
+fn attempt(edit rng: Rng) -> Level? {
   route = try wander(edit rng, scatter_pegs(edit rng), 4 + rng.below(3))
   link_count = route.laid_count() + rng.below(2)
   if not (shortest_string <= link_count <= longest_string) { return none }

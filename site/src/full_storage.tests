@@ -238,7 +238,7 @@ test "with storage full, a move after a win keeps the chalk in its tab" {
   expect marks(tab) == ["Joint 2, ahead"]
 }
 
-test "with storage full, a win's winding lasts in its tab, and a reload finds the last that fitted" {
+test "with storage full, a last win lasts in its tab, and a reload finds the last that fitted" {
   tab = open_tab("/?level=8")
   win(tab, eighth_answer)
   tab.click("See my winding")
@@ -254,7 +254,7 @@ test "with storage full, a win's winding lasts in its tab, and a reload finds th
   expect wound_count(tab) == 5
 }
 
-test "a win's winding that doesn't fit gets no notice, and takes nothing else's room" {
+test "a last win that doesn't fit gets no notice, and takes nothing else's room" {
   tab = open_tab("/?level=2")
   chalk(tab, [2])
   go_to_level(tab, 1)
@@ -364,7 +364,7 @@ test "a winding gives up its room to a win before a hint does" {
 
 // From here on, earlier wins are stored by hand, since a real one adds a note that `leave_room`
 // can't count.
-test "another level's remembered winding gives up its room to a win, but only if nothing else can" {
+test "another level's last win gives up its room to a win, but only if nothing else can" {
   set_time_limit(2m)
   tab = open_tab("/?level=3")
   store_wins(tab, [2])
@@ -381,7 +381,7 @@ test "another level's remembered winding gives up its room to a win, but only if
   expect award(tab, 1) == :star and award(tab, 2) == :tick
 }
 
-test "a level's own remembered winding gives up its room to a new win before another level's does" {
+test "a level's own last win gives up its room to a new win before another level's does" {
   tab = open_tab("/?level=1")
   store_wins(tab, [1, 2])
   leave_room(tab, 0)
@@ -390,7 +390,7 @@ test "a level's own remembered winding gives up its room to a new win before ano
   expect award(tab, 1) == :star and tab.is_enabled("How I won")
 }
 
-test "a level's own remembered winding gives up its room to a new win before a winding or a hint" {
+test "a level's own last win gives up its room to a new win before a winding or a hint" {
   tab = open_tab("/?level=2")
   store_wins(tab, [1])
   tab.click("Hint")

@@ -31,14 +31,14 @@ fn opening_round() -> Round { begin_visit(@wanted_bill) }
 fn begin_visit(bill: Bill) -> Round {
   claim result.was_hinted or memory.is_hinted(bill) returned false
 
-  // An answer may have been stored for a win that couldn't be saved.
-  won = if @progress.has_solved(bill) { memory.kept_answer(bill) } else { none }
+  // A last win may have been stored though the win itself couldn't be saved.
+  last_win = if @progress.has_solved(bill) { memory.kept_last_win(bill) } else { none }
   Round(
     bill,
     memory.is_hinted(bill),
-    memory.kept_draft(bill),
+    memory.kept_winding(bill),
     chalk: kept_chalk.recall(bill),
-    won: won,
+    last_win: last_win,
   )
 }
 

@@ -120,7 +120,7 @@ test "a save from before wins were remembered keeps its star, and has no button 
   expect shows_win(tab, first_answer)
 }
 
-test "a remembered winding that's damaged or doesn't win has no button, and nothing else is lost" {
+test "a last win that's damaged or doesn't win has no button, and nothing else is lost" {
   tab = open_in_silence("/?level=1")
   win(tab, first_answer)
   tab.click("Next level")

@@ -1,19 +1,21 @@
 // What the browser remembers of a level: its hint, its winding and its chalk until it's next won,
-// and the winding of its last win, which only another win replaces.
+// and its last win, which only another win replaces.
 import json
-import ./draft { Draft }
 import ./kept_chalk
 import ./programme { Bill }
 import ./round { Round, is_won }
 import ./shelf
+import ./stored_winding { StoredWinding }
 
 // Any text counts, so a damaged one doesn't give a star away.
 pub fn is_hinted(bill: Bill) -> Bool { shelf.recall(:hint, bill) is not none }
 
-pub fn kept_draft(bill: Bill) -> Draft? { json.try_decode<Draft>(try shelf.recall(:winding, bill)) }
+pub fn kept_winding(bill: Bill) -> StoredWinding? {
+  json.try_decode<StoredWinding>(try shelf.recall(:winding, bill))
+}
 
-pub fn kept_answer(bill: Bill) -> Draft? {
-  json.try_decode<Draft>(try shelf.recall(:last_win, bill))
+pub fn kept_last_win(bill: Bill) -> StoredWinding? {
+  json.try_decode<StoredWinding>(try shelf.recall(:last_win, bill))
 }
 
 pub fn keep_hint(bill: Bill) { shelf.store(:hint, bill, "true") }
@@ -30,7 +32,11 @@ pub fn keep_changes(before: Round, after: Round) {
 fn keep_winding(moved: Round) {
   renew_hint(moved)
   is_at_hook = moved.wound.laid_count() == 0
-  shelf.store(:winding, moved.bill, if is_at_hook { none } else { json.encode(moved.draft()) })
+  shelf.store(
+    :winding,
+    moved.bill,
+    if is_at_hook { none } else { json.encode(moved.stored_winding()) },
+  )
 }
 
 fn keep_chalk(chalked: Round) {
@@ -54,6 +60,6 @@ pub fn forget(bill: Bill) {
 pub fn keep_win(won: Round) {
   proved require is_won(won)
 
-  shelf.store(:last_win, won.bill, json.encode(won.draft()))
+  shelf.store(:last_win, won.bill, json.encode(won.stored_winding()))
   kept_chalk.leave_note(won)
 }

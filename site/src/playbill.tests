@@ -28,8 +28,8 @@ test "the programme lists the won encores and the first unsolved one, in order" 
 
 test "with hundreds of encores on a phone, the last can be chosen, and Close stays in sight" {
   set_time_limit(2m)
-  won = Set.of(List.filled_by(300, i => "Encore {i + 1}"))
-  tab = open_with_save(json.encode(Progress { solved: won }))
+  solved = Set.of(List.filled_by(300, i => "Encore {i + 1}"))
+  tab = open_with_save(json.encode(Progress { solved }))
   (width, height) = each((390, 800), (320, 568), (667, 375))
   tab.resize(width, height)
   tab.click("Programme")

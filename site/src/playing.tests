@@ -6,7 +6,7 @@ import ./grid { Spot }
 import ./layout
 import ./programme { Bill, LevelNumber }
 import ./progress { Progress }
-import ./samples { winning_draft }
+import ./samples { stored_answer }
 import ./words
 
 // Sound would move a long test to a real browser. It stays off in any tab that's opened later.
@@ -133,7 +133,7 @@ pub fn store_wins(tab: BrowserTab, numbers: [LevelNumber]) {
   }))
 
   for bill in bills {
-    tab.store(:local, "unfinished/answer/{bill.label()}", json.encode(winning_draft(bill, true)))
+    tab.store(:local, "unfinished/answer/{bill.label()}", json.encode(stored_answer(bill, true)))
   }
 }
 

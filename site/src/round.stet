@@ -1,12 +1,12 @@
 // One go at a level.
 import ./bite { bite }
 import ./chalk { Chalk, no_chalk }
-import ./draft { Draft }
 import ./grid { Heading, Spot, leads_to }
 import ./level { Level }
 import ./programme { Bill }
 import ./serving { is_exact }
 import ./solver { Hint }
+import ./stored_winding { StoredWinding }
 import ./tally { Tally }
 import ./winding { Snag, Winding, goes_on_to, is_lawful_pull, is_true_snag }
 
@@ -16,8 +16,8 @@ pub type Phase = winding | lunging | snapped | counted
 // What the butcher has to say about the player's last move.
 pub type Remark = patter | snagged(Snag) | no_peg_that_way | hinted(Hint)
 
-// A winding that won, and whether it was a hinted win.
-pub data Win { wound: Winding, was_hinted: Bool }
+// The winding of a level's latest win, and whether that win was hinted. How I won shows it.
+pub data LastWin { wound: Winding, was_hinted: Bool }
 
 pub type Round {
   pub readonly bill: Bill,
@@ -27,7 +27,7 @@ pub type Round {
   pub readonly remark: Remark = :patter,
   pub readonly was_hinted: Bool = false,
   pub readonly chalk: Chalk,
-  pub readonly last_win: Win?,
+  pub readonly last_win: LastWin?,
 }
   // A win is saved under the bill, so that has to name the level that's being played.
   claim @level == @bill.level_to_play()
@@ -54,16 +54,16 @@ pub type Round {
 pub fn Round.new(
   bill: Bill,
   is_level_hinted: Bool,
-  draft: Draft?,
+  unfinished: StoredWinding?,
   chalk: Chalk? = none,
-  won: Draft? = none,
+  last_win: StoredWinding? = none,
 ) -> Round {
   claim result.bill == bill and result.phase == :winding and result.remark == :patter
-  claim result.was_hinted == (is_level_hinted or draft?.was_hinted == true)
+  claim result.was_hinted == (is_level_hinted or unfinished?.was_hinted == true)
 
-  // The string is at the hook, unless it's the whole of a draft that was made on this level.
+  // The string is at the hook, unless it's the whole of a winding that was left on this level.
   claim result.wound.joints.size == 1
-    or (draft is some(kept)
+    or (unfinished is some(kept)
       and kept.level == bill.label()
       and kept.pegs == result.wound.wound_pegs())
 
@@ -78,39 +78,43 @@ pub fn Round.new(
 
   // The last win is the whole of the one that was remembered for this level, with its hint.
   claim if result.last_win is some(win) {
-    won == Draft { level: bill.label(), pegs: win.wound.wound_pegs(), was_hinted: win.was_hinted }
+    last_win == StoredWinding {
+      level: bill.label(),
+      pegs: win.wound.wound_pegs(),
+      was_hinted: win.was_hinted,
+    }
   }
 
   level = bill.level_to_play()
   var wound = level.start()
-  if draft is some(kept) and kept.level == bill.label() {
+  if unfinished is some(kept) and kept.level == bill.label() {
     wound = Winding.through(wound.board, kept.pegs) else wound
   }
 
   Round {
     bill,
     wound,
-    last_win: read_win(bill, level, won),
+    last_win: read_last_win(bill, level, last_win),
     level,
-    was_hinted: is_level_hinted or draft?.was_hinted == true,
+    was_hinted: is_level_hinted or unfinished?.was_hinted == true,
     chalk: if chalk is some(kept) and kept.fits(wound.board.links) { kept } else { no_chalk },
   }
 }
 
-fn read_win(bill: Bill, level: Level, won: Draft?) -> Win? {
-  kept = try won
+fn read_last_win(bill: Bill, level: Level, stored: StoredWinding?) -> LastWin? {
+  kept = try stored
   if kept.level != bill.label() { return none }
   wound = try Winding.through(level.known_winding.board, kept.pegs)
-  if level.is_solved_by(wound) { Win { wound, was_hinted: kept.was_hinted } } else { none }
+  if level.is_solved_by(wound) { LastWin { wound, was_hinted: kept.was_hinted } } else { none }
 }
 
-pub fn Round.draft(self) -> Draft {
-  Draft { level: @bill.label(), pegs: @wound.wound_pegs(), was_hinted: @was_hinted }
+pub fn Round.stored_winding(self) -> StoredWinding {
+  StoredWinding { level: @bill.label(), pegs: @wound.wound_pegs(), was_hinted: @was_hinted }
 }
 
 // Saving a round and taking it up again never sheds its hint, or brings back another winding.
 pub proof fn comes_back_as_it_was(left: Round, bill: Bill, is_level_hinted: Bool, chalk: Chalk?) {
-  claim if Round.new(bill, is_level_hinted, left.draft(), chalk: chalk) returns back {
+  claim if Round.new(bill, is_level_hinted, left.stored_winding(), chalk: chalk) returns back {
     (back.was_hinted or not left.was_hinted)
       and (back.wound.joints.size == 1
         or (bill == left.bill and back.wound.wound_pegs() == left.wound.wound_pegs()))
@@ -118,8 +122,13 @@ pub proof fn comes_back_as_it_was(left: Round, bill: Bill, is_level_hinted: Bool
 }
 
 // Remembering a win and showing it later never puts up another winding, or sheds that win's hint.
-pub proof fn shows_the_win_as_it_was(won: Round, bill: Bill, is_hinted: Bool, draft: Draft?) {
-  claim if Round.new(bill, is_hinted, draft, won: won.draft()) returns back
+pub proof fn shows_the_win_as_it_was(
+  won: Round,
+  bill: Bill,
+  is_hinted: Bool,
+  unfinished: StoredWinding?,
+) {
+  claim if Round.new(bill, is_hinted, unfinished, last_win: won.stored_winding()) returns back
       and back.can_show_win() {
     shown = with_win_shown(back)
     bill == won.bill
@@ -331,14 +340,14 @@ pub fn Round.next_phase(edit self) {
   claim identical(@wound, old @wound)
   claim Int(@phase) == (Int(old @phase) + 1) % Phase.all.size
   claim if @phase == :counted and is_won(self) {
-    @last_win == Win { wound: @wound, was_hinted: @was_hinted }
+    @last_win == LastWin { wound: @wound, was_hinted: @was_hinted }
   } else {
     identical(@last_win, old @last_win)
   }
 
   // This waits for the count, so that a first win's new button doesn't give the verdict away.
   if @phase == :snapped and @level.is_solved_by(@wound) {
-    @last_win = Win { wound: @wound, was_hinted: @was_hinted }
+    @last_win = LastWin { wound: @wound, was_hinted: @was_hinted }
   }
 
   @remark = :patter

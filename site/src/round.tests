@@ -1,6 +1,6 @@
 import json
 import ./programme { LevelNumber }
-import ./samples { at, winning_draft }
+import ./samples { at, stored_answer }
 
 type Move =
   | choose(peg: u8)
@@ -61,7 +61,7 @@ test "a round goes just as it would have without chalk, hints and all" (
   }
 }
 
-test "any winding comes back from its draft's text, joint for joint" (
+test "any winding comes back from its stored text, joint for joint" (
   number: LevelNumber,
   choices: List<u8>,
 ) {
@@ -70,14 +70,19 @@ test "any winding comes back from its draft's text, joint for joint" (
     longer = round.wound.extensions()
     if longer.is_empty() { break }
     round.choose(longer[Int(choice) % longer.size].tip())
-    draft = json.decode<Draft>(json.encode(round.draft()))
-    expect Round(:level(number), false, draft) == round
+    stored = json.decode<StoredWinding>(json.encode(round.stored_winding()))
+    expect Round(:level(number), false, stored) == round
   }
 }
 
-test "a draft that can't be wound whole starts at the hook, and keeps its hint" {
+test "a stored winding that can't be wound whole starts at the hook, and keeps its hint" {
   (hook, near, far) = (at(2, 2), at(6, 2), at(10, 2))
-  whole = Round(:level(2), false, Draft { level: "Level 2", pegs: [hook, near], was_hinted: false })
+  whole = Round(:level(2), false, StoredWinding {
+    level: "Level 2",
+    pegs: [hook, near],
+    was_hinted: false,
+  })
+
   expect whole.wound.laid_count() == 2
   unlawful: List<List<Spot>> = [
     [],
@@ -91,33 +96,33 @@ test "a draft that can't be wound whole starts at the hook, and keeps its hint" 
     [hook, at(Int.max_value(), -Int.max_value())],
   ]
   for pegs in unlawful {
-    round = Round(:level(2), false, Draft { level: "Level 2", pegs, was_hinted: true })
+    round = Round(:level(2), false, StoredWinding { level: "Level 2", pegs, was_hinted: true })
     expect round.wound.laid_count() == 0 and round.was_hinted
   }
 }
 
-test "another level's draft isn't taken up, even where it could be wound" {
-  draft = Draft { level: "Encore 2", pegs: [at(2, 2), at(6, 2)], was_hinted: false }
-  expect Round(:level(2), false, draft).wound.laid_count() == 0
+test "another level's stored winding isn't taken up, even where it could be wound" {
+  stored = StoredWinding { level: "Encore 2", pegs: [at(2, 2), at(6, 2)], was_hinted: false }
+  expect Round(:level(2), false, stored).wound.laid_count() == 0
 }
 
 // Players' browsers hold this text.
-test "a draft from the first version that kept them still opens" {
-  draft = json.decode<Draft>(
+test "a stored winding from the first version that kept them still opens" {
+  stored = json.decode<StoredWinding>(
     `{"level":"Level 1","pegs":[{"column":4,"row":2},{"column":8,"row":-2}],"was_hinted":true}`
   )
-  round = Round(:level(1), false, draft)
+  round = Round(:level(1), false, stored)
   expect round.wound.wound_pegs() == [at(4, 2), at(8, -2)] and round.was_hinted
 }
 
-test "whatever moves came first, a remembered win can be shown, with its hint" (
+test "whatever moves came first, the last win can be shown, with its hint" (
   number: LevelNumber,
   was_hinted: Bool,
   moves: List<Move>,
 ) {
   set_time_limit(2m)
   bill = Bill.level(number)
-  var round = Round(bill, false, none, won: winning_draft(bill, was_hinted))
+  var round = Round(bill, false, none, last_win: stored_answer(bill, was_hinted))
   expect round.wound.laid_count() == 0 and not round.was_hinted
   for move in moves { make(edit round, move) }
   while round.phase != :winding { round.next_phase() }
@@ -127,31 +132,31 @@ test "whatever moves came first, a remembered win can be shown, with its hint" (
   if round.wound != before.wound and was_hinted { expect round.was_hinted }
 }
 
-test "a remembered winding is dropped unless it's this level's, is lawful and wins" {
-  won = winning_draft(:level(2), true)
-  expect Round(:level(2), false, none, won: won).can_show_win()
+test "a stored last win is dropped unless it's this level's, is lawful and wins" {
+  stored = stored_answer(:level(2), true)
+  expect Round(:level(2), false, none, last_win: stored).can_show_win()
   for damaged in [
-    Draft { ..won, level: "Encore 2" },
-    Draft { ..won, pegs: [] },
-    Draft { ..won, pegs: won.pegs[..1] },
-    Draft { ..won, pegs: won.pegs[..3] },
-    Draft { ..won, pegs: won.pegs[1..] },
-    Draft { ..won, pegs: won.pegs + [won.pegs[1]] },
-    Draft { ..winning_draft(:level(1), true), level: "Level 2" },
+    StoredWinding { ..stored, level: "Encore 2" },
+    StoredWinding { ..stored, pegs: [] },
+    StoredWinding { ..stored, pegs: stored.pegs[..1] },
+    StoredWinding { ..stored, pegs: stored.pegs[..3] },
+    StoredWinding { ..stored, pegs: stored.pegs[1..] },
+    StoredWinding { ..stored, pegs: stored.pegs + [stored.pegs[1]] },
+    StoredWinding { ..stored_answer(:level(1), true), level: "Level 2" },
   ] {
-    expect Round(:level(2), false, none, won: damaged) == Round(:level(2), false, none)
+    expect Round(:level(2), false, none, last_win: damaged) == Round(:level(2), false, none)
   }
 }
 
 test "a win becomes the last win at its count, and a miss leaves that alone" {
-  var round = Round(:level(1), false, winning_draft(:level(1), false))
+  var round = Round(:level(1), false, stored_answer(:level(1), false))
   answer = copy round.wound
   for _ in 0..3 {
     expect round.last_win is none
     round.next_phase()
   }
 
-  expect round.last_win == Win { wound: answer, was_hinted: false }
+  expect round.last_win == LastWin { wound: answer, was_hinted: false }
   round.next_phase()
   round.step_back()
   for _ in 0..4 { round.next_phase() }

@@ -1,9 +1,9 @@
 // Boards and helpers that several files' tests share.
-import ./draft { Draft }
 import ./grid { Heading, Spot }
 import ./level { Level }
 import ./programme { Bill }
 import ./sketch
+import ./stored_winding { StoredWinding }
 import ./winding { Winding }
 
 pub fn at(column: Int, row: Int) -> Spot { Spot { column, row } }
@@ -23,8 +23,12 @@ pub const spare_eighth_peg = at(14, 2)
 
 pub fn answer_to(bill: Bill) -> List<Spot> { bill.level_to_play().known_winding.wound_pegs()[1..] }
 
-pub fn winning_draft(bill: Bill, was_hinted: Bool) -> Draft {
-  Draft { level: bill.label(), pegs: bill.level_to_play().known_winding.wound_pegs(), was_hinted }
+pub fn stored_answer(bill: Bill, was_hinted: Bool) -> StoredWinding {
+  StoredWinding {
+    level: bill.label(),
+    pegs: bill.level_to_play().known_winding.wound_pegs(),
+    was_hinted,
+  }
 }
 
 const crowded_sketch = """

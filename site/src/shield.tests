@@ -4,7 +4,7 @@ import test_tabs { BrowserTab, css, open_tab, role, wait }
 import ./layout { Point }
 import ./playing { bite_and_wait, go_to_level, heading, open_on_touch_screen, wound_count }
 import ./programme { Bill }
-import ./samples { winning_draft }
+import ./samples { stored_answer }
 
 with test_tabs
 
@@ -73,8 +73,8 @@ fn open_with_all_wound(pointer: Pointer, width: Int, height: Int) -> BrowserTab 
   tab = if pointer == :finger { open_on_touch_screen(1, width, height) } else { open_tab("/") }
   tab.resize(width, height)
   for bill in all_bills() {
-    draft = winning_draft(bill, false)
-    tab.store(:local, "unfinished/winding/{bill.label()}", json.encode(draft))
+    stored = stored_answer(bill, false)
+    tab.store(:local, "unfinished/winding/{bill.label()}", json.encode(stored))
     tab.store(:local, "unfinished/chalk/{bill.label()}", `{"joints":[2]}`)
   }
 

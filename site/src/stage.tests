@@ -51,7 +51,7 @@ test "after a miss with a long piece, the others are as large as after a win" {
   tab.click("Tie them up and try again")
   tab.click("Start over")
   win(tab, answer_to(:level(18)))
-  won = sausage_widths(tab)
+  served = sausage_widths(tab)
   expect remark(tab).starts_with("That's the way to do it!")
-  for i in 0..8 { expect missed[i] >= won[i] }
+  for i in 0..8 { expect missed[i] >= served[i] }
 }
