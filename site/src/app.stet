@@ -19,13 +19,13 @@ import ./sounds
 claim never uses solver.hint except [Round.ask_for_hint]
 claim never uses solver.solutions except [Round.ask_for_hint, encore.invent]
 
-// A fresh round would forget a hinted win, so one only begins as the page opens or its address
-// changes.
-claim never uses Round.new except [game.opening_round, game.follow_address]
-
-// Every hint is remembered, every round begins with its level's, and only a win forgets one.
-claim never uses Round.ask_for_hint except [game.give_hint]
+// A round is only made for a new visit, which begins with its level's hint. A new visit would
+// forget a hinted win, so one only begins as the page opens or its address changes.
 claim never uses Round.new except [game.begin_visit]
+claim never uses game.begin_visit except [game.opening_round, game.follow_address]
+
+// Every hint is remembered, and only a win forgets one.
+claim never uses Round.ask_for_hint except [game.give_hint]
 claim never uses memory.forget except [game.save_win]
 claim never uses shelf.lend_room except [game.save_win]
 

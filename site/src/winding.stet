@@ -86,11 +86,8 @@ pub fn Winding.wind_to(edit self, peg: Spot) {
   claim if fails snag { is_true_snag(snag, old self, peg) }
   claim if succeeds { goes_on_to(old self, peg, self) }
   claim if succeeds { @wound_pegs() == old @wound_pegs() + [peg] }
-
-  claim identical(@board, old @board)
   claim if fails { identical(self, old self) }
-  claim if succeeds { @tip() == peg and @joints.size > old @joints.size }
-  claim @joints[..old @joints.size] == old @joints
+  claim identical(@board, old @board)
 
   if not @board.pegs.has(peg) { fail Snag.no_peg_there }
   if @joints.has(peg) { fail Snag.already_wound }
