@@ -25,6 +25,10 @@ fn take_focus() {
 pub view Stage(round: Round, on.control: Control) {
   var hand = Hand()
 
+  // These change less often than the hand does, so a mouse that wanders redraws nothing.
+  live tug = @hand.tug()
+  live hovered_peg = @hand.hovered_peg()
+
   <svg
     id="stage"
     class={round.phase.name}
@@ -46,10 +50,18 @@ pub view Stage(round: Round, on.control: Control) {
     <Pegboard is_marked={round.phase != :counted}/>
     if round.tally() is some(tally) { <Counter tally={tally}/> }
     if round.phase == :winding {
-      if @hand.tug() is some(end) { <Tug wound={round.wound} end={end}/> }
-      if @hand.hovered_peg() is some(peg) { <Preview wound={round.wound} peg={peg}/> }
+      if @tug is some(end) {
+        tip = layout.point_of(round.wound.tip())
+        <line class="tug" x1={tip.x} y1={tip.y} x2={end.x} y2={end.y}/>
+      } else if @hovered_peg is some(peg) {
+        <Preview wound={round.wound} peg={peg}/>
+      }
     }
-    <Sausages round={round}/>
+    <g class="string">
+      for i, pose in poses(round) key i {
+        <Posed flavor={round.wound.board.links[i]} pose={pose}/>
+      }
+    </g>
     if round.phase != :counted {
       <Pegs
         wound={round.wound}
@@ -69,14 +81,6 @@ pub view Stage(round: Round, on.control: Control) {
   </svg>
 }
 
-view Sausages(round: Round) {
-  <g class="string">
-    for i, pose in poses(round) key i {
-      <Posed flavor={round.wound.board.links[i]} pose={pose}/>
-    }
-  </g>
-}
-
 fn poses(round: Round) -> List<Pose> {
   hanging = layout.wound_poses(round.wound)
   match round.phase {
@@ -84,13 +88,6 @@ fn poses(round: Round) -> List<Pose> {
     :snapped => hanging.map(layout.recoiled)
     :counted => layout.straightened_poses(bite(round.wound), round.level.orders)
   }
-}
-
-// A dotted line from the string's tip to the hand that has hold of it.
-view Tug(wound: Winding, end: Point) {
-  live tip = layout.point_of(wound.tip())
-
-  <line class="tug" x1={@tip.x} y1={@tip.y} x2={end.x} y2={end.y}/>
 }
 
 // Shows faintly the sausages that a click on this peg would lay.
