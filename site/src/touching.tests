@@ -33,16 +33,17 @@ fn touch(tab: BrowserTab, path: [Point]) {
   tab.finger_up()
 }
 
-const last_answer = programme.scripts[17].level().known_winding.wound_pegs()
+// These are the hook and then the answer.
+const last_level_pegs = programme.scripts[17].level().known_winding.wound_pegs()
 
-fn open_last_answer() -> BrowserTab {
+fn open_wound_last_level() -> BrowserTab {
   tab = open_on_touch_screen(18, 375, 667)
-  press_pegs(tab, last_answer)
+  press_pegs(tab, last_level_pegs)
   tab
 }
 
 test "a swipe from just under the hook leaves the whole winding" {
-  tab = open_last_answer()
+  tab = open_wound_last_level()
   touch(tab, [Point { x: 104.0, y: 454.0 }, Point { x: 104.0, y: 304.0 }])
   expect wound_count(tab) == 12
   tab.reload()
@@ -52,10 +53,10 @@ test "a swipe from just under the hook leaves the whole winding" {
 }
 
 test "a tap on a wound peg goes back to it, even if the finger slips a little" {
-  tab = open_last_answer()
+  tab = open_wound_last_level()
   tab.tap("Peg 2 below the line, hole 2")
   expect wound_count(tab) == 4
-  hook = place_of(tab, last_answer[0])
+  hook = place_of(tab, last_level_pegs[0])
   touch(tab, [hook, beside(hook, 4.0, 0.0)])
   expect wound_count(tab) == 0
 }
@@ -112,10 +113,10 @@ test "wherever a finger lands, only a tap or a drag from the end or a ringed peg
 
 test "a tap on the crocodile makes him bite, but no other touch does" {
   stroke = each(Stroke.all)
-  tab = open_last_answer()
+  tab = open_wound_last_level()
   napkin = tab.bounding_box(css(".napkin"))
   from = Point { x: (napkin.x + 12.0).round(), y: (napkin.y + 12.0).round() }
-  make_stroke(tab, stroke, from, last_answer)
+  make_stroke(tab, stroke, from, last_level_pegs)
   expect tab.is_disabled("Bite!") == (stroke is :tap | :slip) and wound_count(tab) == 12
   if tab.is_enabled("Bite!") { tab.click(css(".napkin")) }
   expect tab.is_disabled("Bite!")
