@@ -1,6 +1,6 @@
 import json
 import ./programme { LevelNumber }
-import ./samples { at, stored_answer }
+import ./samples { at, second_answer, stored_answer }
 
 type Move =
   | choose(peg: u8)
@@ -124,12 +124,31 @@ test "whatever moves came first, the last win can be shown, with its hint" (
   bill = Bill.level(number)
   var round = Round(bill, false, none, last_win: stored_answer(bill, was_hinted))
   expect round.wound.laid_count() == 0 and not round.was_hinted
-  for move in moves { make(edit round, move) }
+
+  // The moves may win the level again, and then that win is the last.
+  var is_last_win_hinted = was_hinted
+  for move in moves {
+    make(edit round, move)
+    if round.phase != :winding and round.forecast().is_sold_out() {
+      is_last_win_hinted = round.was_hinted
+    }
+  }
+
   while round.phase != :winding { round.next_phase() }
   before = copy round
   round.show_win()
   expect round.forecast().is_sold_out() and not round.can_show_win() and round.chalk == before.chalk
-  if round.wound != before.wound and was_hinted { expect round.was_hinted }
+  is_shown = round.wound != before.wound
+  expect round.was_hinted == (before.was_hinted or (is_shown and is_last_win_hinted))
+}
+
+test "a win by hand replaces a hinted last win, so showing it is no hint" {
+  var round = Round(:level(2), false, none, last_win: stored_answer(:level(2), true))
+  for peg in second_answer { round.drag_over(peg) }
+  for _ in Phase.all { round.next_phase() }
+  round.step_back()
+  round.show_win()
+  expect round.forecast().is_sold_out() and not round.was_hinted
 }
 
 test "a stored last win is dropped unless it's this level's, is lawful and wins" {
